@@ -1,0 +1,139 @@
+// What the detective can look into, what she can find, and which solutions each finding allows.
+import ./solutions { Guest, Solution }
+
+// When two inquiries are equally good, the detective makes the one that comes first here.
+pub table Inquiry | witness: Guest? {
+  water           | none
+  heron           | :heron
+  coot            | :coot
+  teal            | :teal
+  bittern         | :bittern
+  plover          | :plover
+  snipe           | :snipe
+  carpet          | none
+  boots           | none
+  blotter         | none
+  portrait        | none
+  dog             | none
+  butler          | none
+}
+
+pub table Clue     | inquiry: Inquiry {
+  icy_water        | :water
+  salt_water       | :water
+  muddy_water      | :water
+  no_romance       | :heron
+  love_letter      | :heron
+  heron_slips      | :heron
+  lantern          | :coot
+  empty_grounds    | :coot
+  dark_prayer      | :teal
+  no_grudges       | :teal
+  teal_slips       | :teal
+  missing_tonic    | :bittern
+  steady_pulses    | :bittern
+  silent_night     | :plover
+  creaking_hinge   | :plover
+  plover_slips     | :plover
+  full_larder      | :snipe
+  missing_sardines | :snipe
+  ash              | :carpet
+  clean_carpet     | :carpet
+  dry_boots        | :boots
+  wet_galoshes     | :boots
+  wet_brogues      | :boots
+  asking_price     | :blotter
+  blank_blotter    | :blotter
+  turned_portrait  | :portrait
+  staring_portrait | :portrait
+  barking_dog      | :dog
+  silent_dog       | :dog
+  empty_corridor   | :butler
+  glint_of_glass   | :butler
+  bare_face        | :butler
+}
+
+// Whether the detective would have found this clue, if this were what had happened.
+pub fn Clue.allows(self, solution: Solution) -> Bool {
+  Solution { culprit, method, motive } = solution
+  match self {
+    :icy_water => method is :ice_double | :ice_key
+    :salt_water => method is :aquarium | :diving_suit
+    :muddy_water => method is :fishing_rod | :otter
+
+    :no_romance => if culprit == :heron { motive == :love } else { motive != :love }
+    :love_letter => culprit != :heron and motive == :love
+    :heron_slips => culprit == :heron and motive != :love
+
+    :lantern => culprit == :coot or method.is_outdoors()
+    :empty_grounds => culprit != :coot and not method.is_outdoors()
+
+    :dark_prayer => if culprit == :teal { motive != :revenge } else { motive == :revenge }
+    :no_grudges => culprit != :teal and motive != :revenge
+    :teal_slips => culprit == :teal and motive == :revenge
+
+    :missing_tonic => culprit == :bittern or motive == :fear
+    :steady_pulses => culprit != :bittern and motive != :fear
+
+    :silent_night => if culprit == :plover {
+      method.turns_hinge()
+    } else {
+      not method.turns_hinge()
+    }
+    :creaking_hinge => culprit != :plover and method.turns_hinge()
+    :plover_slips => culprit == :plover and not method.turns_hinge()
+
+    :full_larder => culprit == :snipe or not method.needs_sardines()
+    :missing_sardines => culprit != :snipe and method.needs_sardines()
+
+    :ash => culprit.smokes() and method.enters_room()
+    :clean_carpet => not (culprit.smokes() and method.enters_room())
+
+    :dry_boots => not method.is_outdoors()
+    :wet_galoshes => method.is_outdoors() and culprit.is_lady()
+    :wet_brogues => method.is_outdoors() and not culprit.is_lady()
+
+    :asking_price => motive == :money
+    :blank_blotter => motive != :money
+
+    :turned_portrait => motive == :fear and method.enters_room()
+    :staring_portrait => not (motive == :fear and method.enters_room())
+
+    :barking_dog => culprit.is_family() or method is :otter | :diving_suit
+    :silent_dog => not (culprit.is_family() or method is :otter | :diving_suit)
+
+    :empty_corridor => not method.is_before_locking()
+    :glint_of_glass => method.is_before_locking() and culprit.wears_glasses()
+    :bare_face => method.is_before_locking() and not culprit.wears_glasses()
+  }
+}
+
+// Whatever happened, an inquiry has exactly one result. So its clues divide the solutions.
+claim every inquiry: Inquiry {
+  every solution: Solution {
+    Clue.all.count(clue => clue.inquiry == inquiry and clue.allows(solution)) == 1
+  }
+}
+
+// No two solutions would leave the same clues, so a case can always be closed.
+claim every one: Solution {
+  every other: Solution {
+    one == other or any clue: Clue { clue.allows(one) and not clue.allows(other) }
+  }
+}
+
+// Whether the clue is a guest's unsupported word, and is false of this solution.
+pub fn Clue.is_lie(self, solution: Solution) -> Bool {
+  // Only the thief ever lies.
+  claim if result and @allows(solution) { @inquiry.witness == solution.culprit }
+
+  match self {
+    :no_romance => solution.motive == :love
+    :lantern => not solution.method.is_outdoors()
+    :dark_prayer => solution.motive != :revenge
+    :missing_tonic => solution.motive != :fear
+    :silent_night => solution.method.turns_hinge()
+    :full_larder => solution.method.needs_sardines()
+    else => false
+  }
+}
