@@ -1,5 +1,5 @@
 // What the detective can look into, what she can find, and which solutions each finding allows.
-import ./solutions { Guest, Solution }
+import ./solutions { Guest, Solution, all_solutions }
 
 // When two inquiries are equally good, the detective makes the one that comes first here.
 pub table Inquiry | witness: Guest? {
@@ -52,6 +52,8 @@ pub table Clue     | inquiry: Inquiry {
   glint_of_glass   | :butler
   bare_face        | :butler
 }
+
+pub fn Inquiry.results(self) -> List<Clue> { Clue.all.filter(clue => clue.inquiry == self) }
 
 // Whether the detective would have found this clue, if this were what had happened.
 pub fn Clue.allows(self, solution: Solution) -> Bool {
@@ -115,11 +117,16 @@ claim every inquiry: Inquiry {
   }
 }
 
-// No two solutions would leave the same clues, so a case can always be closed.
-claim every one: Solution {
-  every other: Solution {
-    one == other or any clue: Clue { clue.allows(one) and not clue.allows(other) }
+pub spec fn tells_apart(inquiry: Inquiry, one: Solution, other: Solution) -> Bool {
+  every clue: Clue {
+    not (clue.inquiry == inquiry and clue.allows(one) and clue.allows(other))
   }
+}
+
+// No two solutions would leave the same clues, so a case can always be closed.
+pub proof fn can_be_told_apart(one: Solution, other: Solution) {
+  require one != other
+  claim any inquiry: Inquiry { tells_apart(inquiry, one, other) }
 }
 
 // Whether the clue is a guest's unsupported word, and is false of this solution.
@@ -136,4 +143,51 @@ pub fn Clue.is_lie(self, solution: Solution) -> Bool {
     :full_larder => solution.method.needs_sardines()
     else => false
   }
+}
+
+pub fn all_allow(clues: [Clue], solution: Solution) -> Bool {
+  clues.all(clue => clue.allows(solution))
+}
+
+// Whether the list has each solution that fits the clues once, and no other. Its size is then the
+// exact count.
+pub spec fn is_exactly_left(standing: [Solution], clues: [Clue]) -> Bool {
+  every solution: Solution {
+    standing.count(other => other == solution) == if all_allow(clues, solution) { 1 } else { 0 }
+  }
+}
+
+// The solutions that these clues leave standing.
+pub fn left_by(clues: [Clue]) -> List<Solution> {
+  claim is_exactly_left(result, clues)
+
+  var standing = all_solutions
+  for at, clue in clues {
+    invariant is_exactly_left(standing, clues[..at])
+
+    standing = narrowed(standing, clue)
+  }
+
+  standing
+}
+
+// Those of the solutions that one more clue leaves standing.
+pub fn narrowed(standing: [Solution], clue: Clue) -> List<Solution> {
+  claim result.size == survivors(clue, standing)
+  claim every solution: Solution {
+    result.count(other => other == solution)
+      == if clue.allows(solution) { standing.count(other => other == solution) } else { 0 }
+  }
+
+  var kept = List<Solution>()
+  for solution in standing {
+    if clue.allows(solution) { kept.push(solution) }
+  }
+
+  kept
+}
+
+// How many of these solutions the clue would leave standing.
+pub fn survivors(clue: Clue, standing: [Solution]) -> Size {
+  standing.count(solution => clue.allows(solution))
 }

@@ -1,5 +1,3 @@
-import ./solutions { all_solutions }
-
 // Each of these was worked out by hand, as guests × methods × motives.
 table expected_count(clue: Clue) -> Int {
   :icy_water or :salt_water or :muddy_water => 6 * 2 * 4

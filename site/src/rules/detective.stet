@@ -1,0 +1,45 @@
+// How the detective chooses what to look into next.
+import ./clues { Clue, Inquiry, can_be_told_apart, survivors, tells_apart }
+import ./solutions { Solution }
+
+// The most solutions that any result of the inquiry would leave standing.
+pub fn worst_case(inquiry: Inquiry, standing: [Solution]) -> Size {
+  claim every clue: Clue {
+    if clue.inquiry == inquiry { survivors(clue, standing) <= result }
+  }
+
+  claim any clue: Clue {
+    clue.inquiry == inquiry and survivors(clue, standing) == result
+  }
+
+  counts = inquiry.results().map(clue => survivors(clue, standing))
+  counts.max() else panic("every inquiry has a result")
+}
+
+// The sum of the squares of the inquiry's shares, which is least when they're equal.
+fn unevenness(inquiry: Inquiry, standing: [Solution]) -> Int {
+  inquiry.results().sum(clue => Int(survivors(clue, standing)).pow(2))
+}
+
+// The reader chooses the result and is working against her, so she plans for the worst one. Between
+// inquiries whose worst is the same, she takes the one that divides the rest more evenly.
+pub fn best_inquiry(standing: [Solution]) -> Inquiry {
+  claim every other: Inquiry { worst_case(result, standing) <= worst_case(other, standing) }
+
+  best =
+    Inquiry.all.min_by(inquiry => (worst_case(inquiry, standing), unevenness(inquiry, standing)))
+  best else panic("there are inquiries")
+}
+
+// While two solutions differ, every result of her inquiry rules something out.
+pub proof fn makes_progress(standing: [Solution]) {
+  require standing.size >= 2 and standing[0] != standing[1]
+  claim worst_case(best_inquiry(standing), standing) < standing.size
+
+  can_be_told_apart(standing[0], standing[1])
+  prove every inquiry: Inquiry {
+    if tells_apart(inquiry, standing[0], standing[1]) {
+      worst_case(inquiry, standing) < standing.size
+    }
+  }
+}

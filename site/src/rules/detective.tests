@@ -1,0 +1,20 @@
+import ./clues { left_by }
+
+test "she begins by tasting the water, which divides the solutions in three" {
+  expect best_inquiry(left_by([])) == :water
+  expect worst_case(:water, left_by([])) == 48
+  expect worst_case(:boots, left_by([])) == 72
+}
+
+test "she prefers three ways to two when the worst result is the same" {
+  // The Colonel would divide these four in two, and so would Lady Heron, who comes first. But the
+  // boots would divide them 2, 1 and 1.
+  standing = [
+    Solution { culprit: :plover, method: :ice_double, motive: :love },
+    Solution { culprit: :plover, method: :ice_key, motive: :love },
+    Solution { culprit: :plover, method: :otter, motive: :money },
+    Solution { culprit: :snipe, method: :otter, motive: :money },
+  ]
+  expect worst_case(:heron, standing) == 2 and unevenness(:heron, standing) == 8
+  expect unevenness(best_inquiry(standing), standing) == 6
+}
