@@ -1,0 +1,58 @@
+// The detective's closing argument: which clues she cites, in what order, and what each rules out.
+import ./clues { Clue, all_allow, left_by }
+import ./solutions { Solution }
+import ./story { Story }
+
+// `cited` are the clues that her argument rests on, and `red_herrings` are the rest.
+pub data Summation { verdict: Solution, cited: List<Clue>, red_herrings: List<Clue> }
+
+pub fn sum_up(story: Story) -> Summation? {
+  claim (result is not none) == story.is_closed()
+
+  // The verdict agrees with every clue.
+  claim if result is some(it) { all_allow(story.clues, it.verdict) }
+
+  // She mentions every one of the reader's clues, and no other.
+  claim if result is some(it) {
+    every clue: Clue {
+      story.clues.has(clue) == (it.cited.has(clue) or it.red_herrings.has(clue))
+    }
+  }
+
+  // She needs no new fact, since the clues that she cites leave no other solution.
+  claim if result is some(it) { settles(it.cited, it.verdict) }
+
+  verdict = try story.verdict()
+  needed = without_red_herrings(story.clues, verdict)
+  cited = needed.sorted_by(clue => suspense(clue, verdict))
+  Summation { verdict, cited, red_herrings: story.clues.filter(clue => not needed.has(clue)) }
+}
+
+spec fn settles(clues: [Clue], verdict: Solution) -> Bool {
+  every solution: Solution {
+    if all_allow(clues, solution) { solution == verdict }
+  }
+}
+
+// Drops each clue that the others can do without, beginning with the latest.
+fn without_red_herrings(clues: [Clue], verdict: Solution) -> List<Clue> {
+  proved require settles(clues, verdict)
+  claim settles(result, verdict)
+  claim every clue in result { clues.has(clue) }
+
+  var needed: List<Clue> = clues
+  for _, clue in reverse clues {
+    invariant settles(needed, verdict) and every kept in needed { clues.has(kept) }
+
+    others = needed.filter(other => other != clue)
+    if left_by(others).all(solution => solution == verdict) { needed = others }
+  }
+
+  needed
+}
+
+// She begins with the evidence, goes on to the witnesses, and saves the thief's own words for last.
+fn suspense(clue: Clue, verdict: Solution) -> Int {
+  witness = clue.inquiry.witness else return 0
+  if witness == verdict.culprit { 2 } else { 1 }
+}
