@@ -16,9 +16,15 @@
   --gold: #ecc765;
   --chalk: #eef0e4;
   --faint-chalk: #b4c3ba;
+
+  --spread-height: clamp(32rem, 100dvh - 4.7rem, 48rem);
 }
 
 body { background: var(--night); }
+
+.prose { margin: 0; font-size: 1.05rem; line-height: 1.42; }
+
+@keyframes ink-in { from { opacity: 0; } }
 
 /* Drawings */
 

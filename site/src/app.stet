@@ -1,9 +1,11 @@
 import ./art/people { CameoShape }
-import ./rules/clues { left_by }
-import ./views/board { Board }
+import ./desk
+import ./views/spread { Spread }
 
 view Page() {
-  <main class="light">
-    <CameoShape/><Board standing={left_by([])} earlier={left_by([])} preview={none}/>
-  </main>
+  <div class="light" id="top">
+    <CameoShape/>
+    <header class="masthead"><h1>"You Supply the Clues"</h1></header>
+    <Spread story={desk.story} page_number={desk.page_number} on.turn={desk.turn_to(value)}/>
+  </div>
 }

@@ -1,8 +1,119 @@
 import test_tabs { css, open_tab }
+import ./helpers { expect_standing, is_standing, offer, supply, write }
 
-test "the board begins with every solution standing" with test_tabs {
+with test_tabs
+
+test "the board begins with every solution standing" {
   tab = open_tab("/")
-  expect tab.texts(css(".count")) == ["144"]
-  expect tab.count(css(".mark.standing")) == 144
+  expect_standing(tab, 144)
   expect tab.texts(css(".tally")) == ["6 suspects · 6 methods · 4 motives"]
+  expect tab.is_disabled("Chapter Two") and tab.is_disabled("Summation")
+}
+
+test "a chosen clue strikes out the solutions that it doesn't allow" {
+  tab = write(["salt_water"])
+  expect_standing(tab, 48)
+  expect tab.count(css(".mark.struck")) == 96
+  expect is_standing(tab, "coot aquarium love") and not is_standing(tab, "coot otter love")
+  expect tab.texts(css(".tally")) == ["6 suspects · 2 methods · 4 motives"]
+  expect tab.texts(css(".heading.out")) == ["Ice double", "Ice key", "Fishing rod", "Otter"]
+  expect tab.texts(css(".note em"))
+    == ["That rules out the ice double, the ice key, the fishing rod and the otter."]
+}
+
+test "each offer says what it would leave" {
+  tab = write(["salt_water"])
+  tab.click("Turn the page")
+  expect tab.texts(css("#page-title")) == ["In Which the Boots Are Called"]
+
+  // Dry boots leave the aquarium for six guests, and a wet pair leaves the diving suit for three.
+  expect tab.texts(css(".offer .left")) == ["24 left", "12 left", "12 left"]
+  expect tab.texts(css(".offer small")) == ["6 suspects", "3 suspects", "3 suspects"]
+  expect tab.count(css("[data-clue=wet_galoshes] .dot")) == 12
+
+  tab.click(offer("wet_galoshes"))
+  expect_standing(tab, 12)
+  expect is_standing(tab, "plover diving_suit fear")
+  expect tab.texts(css(".note em"))
+    == ["That clears Colonel Coot, Canon Teal and Freddie Snipe, and rules out the aquarium."]
+  expect tab.texts(css("nav b")) == ["144", "48", "12"]
+}
+
+test "a result that no solution allows isn't offered" {
+  // The butler's figure wore no glasses, so the Canon is innocent and has nothing to let slip.
+  tab = write(["salt_water", "dry_boots", "bare_face", "no_romance", "silent_night"])
+  tab.click("Turn the page")
+  expect tab.count(offer("no_grudges")) == 1 and tab.count(offer("dark_prayer")) == 1
+  expect tab.count(offer("teal_slips")) == 0
+}
+
+test "pointing at an offer shows what it threatens, and changes nothing" {
+  tab = write([])
+  tab.hover(offer("muddy_water"))
+  expect tab.count(css(".mark.threatened")) == 96 and is_standing(tab, "teal otter money")
+  expect_standing(tab, 144)
+  tab.hover(css("h1"))
+  expect tab.count(css(".mark.threatened")) == 0
+}
+
+test "a book can be written from the keyboard" {
+  tab = write([])
+  expect tab.is_focused(css("#page-title"))
+  tab.press("tab")
+  expect tab.is_focused(offer("icy_water")) and tab.count(css(".mark.threatened")) == 96
+  tab.press("enter")
+  expect tab.is_focused(css("#outcome"))
+  tab.press("tab")
+  tab.press("tab")
+  tab.press("enter")
+  expect tab.texts(css(".kicker")) == ["Chapter Two"]
+  expect tab.count(css(".mark.threatened")) == 0
+}
+
+test "looking back shows the board as it was, and loses nothing" {
+  tab = write(["salt_water", "wet_galoshes"])
+  tab.click("Chapter One")
+  expect_standing(tab, 48)
+  tab.click("Prologue")
+  expect_standing(tab, 144)
+  tab.click("Chapter Three")
+  expect_standing(tab, 12)
+}
+
+test "rewriting a chapter takes back its clue and the later ones" {
+  tab = write(["salt_water", "wet_galoshes"])
+  tab.click("Chapter One")
+  tab.click("Rewrite from here")
+  expect_standing(tab, 144)
+  supply(tab, ["icy_water"])
+  expect tab.texts(css("nav b")) == ["144", "48"]
+  expect is_standing(tab, "coot ice_key love")
+}
+
+test "the book is still open at the same page after a reload" {
+  tab = write(["salt_water", "wet_galoshes"])
+  tab.reload()
+  expect tab.texts(css(".note strong")) == ["A lady’s galoshes were wet through."]
+  expect_standing(tab, 12)
+}
+
+test "two tabs write the same book" {
+  tab = write([])
+  other = open_tab("/")
+  other.hover(offer("icy_water"))
+  tab.click(offer("salt_water"))
+  expect other.texts(css(".note strong")) == ["The water tasted of salt."]
+  expect other.count(css(".mark.standing")) == 48
+  other.click("Turn the page")
+  expect tab.count(css(".mark.standing")) == 48 and other.count(css(".mark.standing")) == 48
+}
+
+test "a saved book is trusted only as far as it could have been written" {
+  tab = open_tab("/")
+  tab.store(:local, "draft", `{"clues":["salt_water","icy_water"],"page":7}`)
+  expect tab.texts(css(".kicker")) == ["Chapter Two"]
+  expect_standing(tab, 48)
+  tab.store(:local, "draft", "nonsense")
+  tab.reload()
+  expect_standing(tab, 144)
 }

@@ -1,0 +1,15 @@
+#top { min-height: 100dvh; background: radial-gradient(90% 70% at 50% 0, #21403c, var(--night)); }
+
+.masthead {
+  display: flex;
+  flex-wrap: wrap;
+  align-items: center;
+  justify-content: space-between;
+  gap: 0.2rem 1rem;
+  max-width: 84rem;
+  min-height: 3.4rem;
+  margin: 0 auto;
+  padding: 0.4rem 1.5rem;
+}
+
+h1 { margin: 0; color: var(--gold); font-size: 1.55rem; font-style: italic; font-weight: normal; }

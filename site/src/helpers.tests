@@ -1,0 +1,29 @@
+// Steps that the page's tests share.
+import test_tabs { BrowserTab, css, open_tab }
+
+pub fn offer(clue: Str) -> Text { css("[data-clue={clue}]") }
+
+// Opens a new book, and chooses these clues. It stays on the last one's chapter.
+pub fn write(clues: [Str]) -> BrowserTab {
+  tab = open_tab("/")
+  tab.click("Send for the Inspector")
+  supply(tab, clues)
+  tab
+}
+
+pub fn supply(tab: BrowserTab, clues: [Str]) {
+  for at, clue in clues {
+    if at > 0 { tab.click("Turn the page") }
+    tab.click(offer(clue))
+  }
+}
+
+// Checks the count on the board against the marks that are drawn, and against the right answer.
+pub fn expect_standing(tab: BrowserTab, count: Int) {
+  expect tab.texts(css(".count")) == ["{count}"]
+  expect tab.count(css(".mark.standing")) + tab.count(css(".mark.threatened")) == count
+}
+
+pub fn is_standing(tab: BrowserTab, solution: Str) -> Bool {
+  tab.count(css(".mark.standing[data-solution='{solution}']")) == 1
+}

@@ -1,0 +1,54 @@
+// The reader's book in progress, and the page that it's open at. This is what the browser saves.
+import json { Json }
+import ./clues { Clue }
+import ./story { Story }
+
+// Page 0 is the prologue, and page n is chapter n. The page after the last clue is the chapter
+// that's being written, or else the summation.
+pub type Page = prologue | written(chapter: Int) | unwritten(chapter: Int) | summation
+
+pub fn page_of(story: Story, number: Int) -> Page {
+  if number <= 0 { return :prologue }
+  if number <= story.clues.size { return :written(number) }
+  if story.is_closed() { :summation } else { :unwritten(story.clues.size + 1) }
+}
+
+// What was saved may have been edited by hand, so the clues are only ever used by replaying them.
+pub data Draft { clues: List<Clue> = [], page: Int = 0 }
+pub Draft is Json
+
+pub fn Draft.story(self) -> Story { Story.replay(@clues) }
+
+// Ends the unwritten chapter with this clue, if it's on offer.
+pub fn Draft.choose(edit self, clue: Clue) {
+  var story = @story()
+  if story.supply(clue) { self = Draft { clues: story.clues, page: story.clues.size } }
+}
+
+// Takes back this chapter's clue, and all that came after it.
+pub fn Draft.rewrite_from(edit self, chapter: Int) {
+  require chapter >= 1
+
+  @clues.truncate(chapter - 1)
+  @page = chapter
+}
+
+test "choosing a clue opens the draft at the chapter that it ends" {
+  var draft = Draft { page: 1 }
+  expect page_of(draft.story(), draft.page) == :unwritten(1)
+  draft.choose(:salt_water)
+  expect page_of(draft.story(), draft.page) == :written(1)
+
+  // A second press finds that the first chapter is over.
+  draft.choose(:salt_water)
+  expect draft == Draft { clues: [:salt_water], page: 1 }
+
+  draft.rewrite_from(1)
+  expect draft == Draft { page: 1 }
+}
+
+test "a damaged draft opens at a page that exists" {
+  draft = Draft { clues: [:salt_water, :salt_water, :ash], page: 99 }
+  expect page_of(draft.story(), draft.page) == :unwritten(2)
+  expect page_of(draft.story(), -5) == :prologue
+}

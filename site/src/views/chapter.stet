@@ -1,0 +1,82 @@
+// The pages that lead up to the summation.
+import icons { Icon }
+import ../rules/clues { Clue, Inquiry, left_by }
+import ../rules/library { last_chapter }
+import ../rules/story { Story }
+import ../rules/tally { ruled_out }
+import ../words/findings { finding }
+import ../words/inquiries { opening }
+import ../words/phrases { chapter_name, consequence }
+import ./offer { OfferCard }
+import ./typography { NextButton, PageTitle }
+
+pub view Prologue(on.next) {
+  <PageTitle kicker="Prologue" title="In Which a Swan Leaves a Puddle"/>
+  <p class="prose opening">
+    "At eight o’clock on Regatta night, the butler of Highwater Hall locked the Admiral’s Crystal "
+    "Swan in the trophy room, and slept with the key. At dawn the door was still locked. The "
+    "pedestal was bare, and a puddle was spreading across the floor."
+  </p>
+  <p class="prose">
+    "One of six guests took it, in one of six ways, for one of four reasons. Nobody knows which. "
+    <em>"Not even this page."</em>
+  </p>
+  <p class="brief">
+    "Inspector Dowse chooses where to look, and " <strong>"you choose what she finds."</strong>
+    " Every clue wipes solutions off the board, until somebody has to be guilty. "
+    "Can you keep her guessing until {chapter_name(last_chapter)}?"
+  </p>
+  <footer><NextButton label="Send for the Inspector" on.press={on.next()}/></footer>
+}
+
+pub view UnwrittenChapter(story: Story, on.consider: Clue?, on.choose: Clue) {
+  live inquiry = story.next_inquiry()
+
+  <Opening chapter={story.clues.size + 1} inquiry={@inquiry}/>
+  <h3>{opening(@inquiry).question} <span>" You decide."</span></h3>
+  <div class="offers">
+    for offer in story.offers() {
+      <OfferCard
+        offer={offer}
+        standing={story.standing}
+        on.consider={on.consider(if value { offer.clue } else { none })}
+        on.choose={on.choose(offer.clue)}
+      />
+    }
+  </div>
+}
+
+// The chapter that ends with the last of these clues.
+pub view WrittenChapter(clues: [Clue], on.next, on.rewrite) {
+  clue = clues.last() else return
+  standing = left_by(clues)
+  lost = ruled_out(left_by(clues[..clues.size - 1]), standing)
+  words = finding(clue)
+
+  <Opening chapter={clues.size} inquiry={clue.inquiry}/>
+  <div class="outcome" id="outcome" tabindex="-1">
+    <p class="prose">{words.passage}</p>
+    <p class="note">
+      <strong>{words.fact}</strong>
+      " {words.meaning} "
+      <em>{consequence(lost)}</em>
+    </p>
+  </div>
+  <footer>
+    <button class="ghost" on.click={if event.click_count <= 1 { on.rewrite() }}>
+      <Icon name={icons.eraser}/>
+      "Rewrite from here"
+    </button>
+    <NextButton
+      label={if standing.size == 1 { "Gather the guests" } else { "Turn the page" }}
+      on.press={on.next()}
+    />
+  </footer>
+}
+
+view Opening(chapter: Int, inquiry: Inquiry) {
+  kicker = chapter_name(chapter) + if chapter == last_chapter { ", and Last" } else { "" }
+
+  <PageTitle kicker={kicker} title={opening(inquiry).title}/>
+  <p class="prose">{opening(inquiry).text}</p>
+}

@@ -1,0 +1,48 @@
+// One of the results that the reader can choose.
+import ../rules/clues { narrowed }
+import ../rules/solutions { Solution }
+import ../rules/story { Offer }
+import ../rules/tally { in_play }
+import ../words/findings { finding }
+
+// `on.consider` is true while the pointer or the focus is on the card.
+pub view OfferCard(offer: Offer, standing: [Solution], on.consider: Bool, on.choose) {
+  words = finding(offer.clue)
+  left = narrowed(standing, offer.clue)
+
+  <button
+    class="plain offer"
+    data-clue={offer.clue.name}
+    on.pointerenter={if not event.touch { on.consider(true) }}
+    on.pointerleave={on.consider(false)}
+    on.focus={on.consider(true)}
+    on.blur={on.consider(false)}
+    on.click={if event.click_count <= 1 { on.choose() }}
+  >
+    <span class="words">
+      <strong class="fact">{words.fact}</strong>
+      <span class="meaning">{words.meaning}</span>
+    </span>
+    <Thumbnail standing={standing} left={left}/>
+    <span class="leaves">
+      <span class="left"><b>"{offer.count}"</b> " left"</span>
+      <small>{in_play(left).guests.size.with_noun("suspect", "suspects")}</small>
+    </span>
+  </button>
+}
+
+// The board in miniature, as this clue would leave it. It stands in for the preview on a phone.
+view Thumbnail(standing: [Solution], left: [Solution]) {
+  <svg viewBox="0 0 60 60" aria-hidden="true">
+    for at, solution in standing key at {
+      <rect
+        class={if left.has(solution) { "dot suit-{solution.motive.name}" } else { "lost" }}
+        x={1 + Int(solution.method) * 10 + Int(solution.motive) % 2 * 4}
+        y={1 + Int(solution.culprit) * 10 + Int(solution.motive) / 2 * 4}
+        width="4"
+        height="4"
+        rx="1.5"
+      />
+    }
+  </svg>
+}

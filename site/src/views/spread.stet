@@ -1,0 +1,75 @@
+// The open book, with the board beside it.
+import ../desk
+import ../rules/clues { Clue, left_by }
+import ../rules/draft { page_of }
+import ../rules/story { Story }
+import ./board { Board }
+import ./chapter { Prologue, UnwrittenChapter, WrittenChapter }
+import ./contents { Contents }
+
+pub view Spread(story: Story, page_number: Int, on.turn: Int) {
+  var considered: Clue? = none
+
+  live page = page_of(story, page_number)
+
+  // The clues that have been found by the end of this page.
+  live known = story.clues[..page_number.clamp(0, story.clues.size)].list()
+  live earlier = if @page is :written(chapter) { @known[..chapter - 1].list() } else { @known }
+
+  // A card that's removed never hears the pointer leave, as when another tab turns the page.
+  live preview = if @page is :unwritten(_)
+      and @considered is some(clue)
+      and story.is_offered(clue) {
+    clue
+  } else {
+    none
+  }
+
+  fn turn_to(number: Int) {
+    @considered = none
+    on.turn(number)
+    show_page()
+  }
+
+  fn choose(clue: Clue) {
+    @considered = none
+    desk.choose(clue)
+    Window.focus("outcome")
+  }
+
+  fn rewrite_from(chapter: Int) {
+    desk.rewrite_from(chapter)
+    show_page()
+  }
+
+  <main class="spread">
+    <div class="book" id="book">
+      <Contents story={story} page={@page} on.turn={turn_to(value)}/>
+      <article class="leaf">
+        match @page {
+          :prologue => <Prologue on.next={turn_to(1)}/>
+          :unwritten(_) => <UnwrittenChapter
+            story={story}
+            on.consider={@considered = value}
+            on.choose={choose(value)}
+          />
+          :written(chapter) => <WrittenChapter
+            key={chapter}
+            clues={@known}
+            on.next={turn_to(chapter + 1)}
+            on.rewrite={rewrite_from(chapter)}
+          />
+          :summation => <h2 id="page-title" tabindex="-1">"The Summation"</h2>
+        }
+      </article>
+    </div>
+    <div class="easel">
+      <Board standing={left_by(@known)} earlier={left_by(@earlier)} preview={@preview}/>
+    </div>
+  </main>
+}
+
+fn show_page() {
+  Window.focus("page-title")
+  Window.scroll_to("top")
+}
