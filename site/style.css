@@ -28,6 +28,15 @@ body { background: var(--night); }
 
 /* Drawings */
 
+.plate {
+  display: block;
+  width: 100%;
+  height: auto;
+  overflow: hidden;
+  border: 2px solid var(--ink);
+  border-radius: 2px;
+}
+
 .inked {
   fill: none;
   stroke: var(--ink);

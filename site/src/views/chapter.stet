@@ -13,9 +13,9 @@ import ./typography { NextButton, PageTitle }
 pub view Prologue(on.next) {
   <PageTitle kicker="Prologue" title="In Which a Swan Leaves a Puddle"/>
   <p class="prose opening">
-    "At eight o’clock on Regatta night, the butler of Highwater Hall locked the Admiral’s Crystal "
-    "Swan in the trophy room, and slept with the key. At dawn the door was still locked. The "
-    "pedestal was bare, and a puddle was spreading across the floor."
+    "The Admiral had won the Crystal Swan again. At seven it stood in the trophy room of Highwater "
+    "Hall. At eight the butler locked the door, and he slept with the key. At dawn the pedestal was "
+    "bare, and a puddle was spreading across the floor."
   </p>
   <p class="prose">
     "One of six guests took it, in one of six ways, for one of four reasons. Nobody knows which. "

@@ -1,6 +1,7 @@
 // The open book, with the board beside it.
+import ../art/room { Room }
 import ../desk
-import ../rules/clues { Clue, left_by }
+import ../rules/clues { Clue, Inquiry, left_by }
 import ../rules/draft { page_of }
 import ../rules/story { Story }
 import ./board { Board }
@@ -15,6 +16,12 @@ pub view Spread(story: Story, page_number: Int, on.turn: Int) {
   // The clues that have been found by the end of this page.
   live known = story.clues[..page_number.clamp(0, story.clues.size)].list()
   live earlier = if @page is :written(chapter) { @known[..chapter - 1].list() } else { @known }
+
+  live inquiry: Inquiry? = match @page {
+    :written(chapter) => story.clues[chapter - 1].inquiry
+    :unwritten(_) => story.next_inquiry()
+    :prologue | :summation => none
+  }
 
   // A card that's removed never hears the pointer leave, as when another tab turns the page.
   live preview = if @page is :unwritten(_)
@@ -46,6 +53,7 @@ pub view Spread(story: Story, page_number: Int, on.turn: Int) {
     <div class="book" id="book">
       <Contents story={story} page={@page} on.turn={turn_to(value)}/>
       <article class="leaf">
+        if @page != :summation { <Room clues={@known} inquiry={@inquiry}/> }
         match @page {
           :prologue => <Prologue on.next={turn_to(1)}/>
           :unwritten(_) => <UnwrittenChapter
