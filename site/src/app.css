@@ -13,3 +13,8 @@
 }
 
 h1 { margin: 0; color: var(--gold); font-size: 1.55rem; font-style: italic; font-weight: normal; }
+
+.tools { display: flex; gap: 0.2rem; }
+.tools > * { color: var(--chalk); }
+.tools > :hover { background: #ffffff1f; }
+.tools > :focus-visible { outline-color: var(--gold); }

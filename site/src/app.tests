@@ -131,3 +131,30 @@ test "the room shows the evidence so far, and whoever is being questioned" {
   tab.click("Turn the page")
   expect tab.attribute(css("[data-witness]"), "data-witness") == "heron"
 }
+
+test "the board explains a solution, and says which clue ruled it out" {
+  tab = write(["salt_water", "wet_galoshes"])
+  tab.hover(css("[data-solution='plover diving_suit fear']"))
+  expect tab.texts(css(".caption")) == [
+    "Lola Plover, with the diving suit, for fear. "
+      + "Lola Plover cracked the Swan from neck to tail with a top C.",
+  ]
+  tab.hover(css("[data-solution='coot diving_suit love']"))
+  expect tab.has_text(css(".caption"), "Ruled out: A lady’s galoshes were wet through.")
+  tab.hover(css("[data-solution='coot otter love']"))
+  expect tab.has_text(css(".caption"), "Ruled out: The water tasted of salt.")
+}
+
+test "the facts give the traits that the clues depend on" {
+  tab = open_tab("/")
+  tab.click("The facts")
+  expect tab.texts(css("[data-entry=bittern] .badge")) == ["lady", "wears glasses", "smokes"]
+  expect tab.texts(css("[data-entry=snipe] .badge")) == ["gentleman", "family", "smokes"]
+  tab.click("The methods")
+  expect tab.texts(css("[data-entry=fishing_rod] .badge"))
+    == ["out of doors", "after the locking", "creaks a hinge", "needs sardines"]
+  expect tab.texts(css("[data-entry=ice_double] .badge"))
+    == ["indoors", "before the locking", "sets foot in the room"]
+  tab.press("escape")
+  expect tab.count(css("dialog")) == 0 and tab.is_focused("The facts")
+}

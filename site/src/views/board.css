@@ -1,6 +1,6 @@
 .board {
   display: grid;
-  grid-template-rows: auto minmax(0, 1fr) auto;
+  grid-template-rows: auto minmax(0, 1fr) auto auto;
   gap: 0.5rem;
   padding: 0.9rem 1.1rem;
   color: var(--chalk);
@@ -34,6 +34,9 @@ h2 { margin: 0; color: inherit; font-size: 1.2rem; font-weight: normal; }
 .heading text { fill: var(--chalk); font-size: 14.5px; text-anchor: middle; }
 .out { opacity: 0.35; filter: grayscale(1); }
 .out text, li.out { text-decoration: line-through; }
+
+.target { fill: transparent; }
+.mark:hover .target { fill: #ffffff26; }
 
 .mark :global(.suit) { transition: scale 0.25s, opacity 0.25s, fill 0.25s; }
 .standing :global(.suit) { scale: 1.08; }

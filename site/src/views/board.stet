@@ -2,10 +2,11 @@
 // motive.
 import ../art/emblems { MethodSign, Suit, SuitIcon }
 import ../art/people { Cameo }
-import ../rules/clues { Clue }
+import ../rules/clues { Clue, left_by }
 import ../rules/solutions { Guest, Method, Motive, Solution, all_solutions }
 import ../rules/tally { Tally, in_play }
 import ../words/cast
+import ./caption { Caption, Subject }
 
 const left_margin = 104
 const top_margin = 76
@@ -14,40 +15,55 @@ const row_height = 78
 const board_width = left_margin + 6 * column_width + 4
 const board_height = top_margin + 6 * row_height + 4
 
-// `earlier` is what stood before the latest clue, and `preview` is a clue that the reader is
-// thinking of choosing.
-pub view Board(standing: [Solution], earlier: [Solution], preview: Clue?) {
-  live tally = in_play(standing)
+// With `shows_strokes`, what the last clue ruled out is crossed through. `preview` is a clue that
+// the reader is thinking of choosing.
+pub view Board(clues: [Clue], shows_strokes: Bool, preview: Clue?) {
+  var subject: Subject? = none
+
+  live standing = left_by(clues)
+  live earlier = if shows_strokes { left_by(clues[..clues.size - 1]) } else { @standing }
+  live tally = in_play(@standing)
 
   <section class="board" aria-label="The board">
-    <Count count={standing.size} tally={@tally}/>
+    <Count count={@standing.size} tally={@tally}/>
     <svg
       class="grid"
       viewBox="0 0 {board_width} {board_height}"
       role="img"
       aria-label={describe(@tally)}
+      on.pointerleave={if not event.touch { @subject = none }}
     >
       <Rules/>
       for guest in Guest.all {
-        <RowHeading guest={guest} is_out={not @tally.guests.has(guest)}/>
+        <g on.pointerenter={@subject = :guest(guest)}>
+          <RowHeading guest={guest} is_out={not @tally.guests.has(guest)}/>
+        </g>
       }
       for method in Method.all {
-        <ColumnHeading method={method} is_out={not @tally.methods.has(method)}/>
+        <g on.pointerenter={@subject = :method(method)}>
+          <ColumnHeading method={method} is_out={not @tally.methods.has(method)}/>
+        </g>
       }
       for at, solution in all_solutions key at {
-        <Mark solution={solution} fate={fate_of(solution, standing, earlier, preview)}/>
+        <g on.pointerenter={@subject = :solution(solution)}>
+          <Mark solution={solution} fate={fate_of(solution, @standing, @earlier, preview)}/>
+        </g>
       }
-      if standing is [verdict] { <RedString verdict={verdict}/> }
+      if @standing is [verdict] { <RedString verdict={verdict}/> }
     </svg>
-    <ul class="legend" aria-label="Motives">
-      for motive in Motive.all {
-        <li class.out={not @tally.motives.has(motive)}>
-          <SuitIcon motive={motive}/>
-          {cast.motive_label(motive)}
-        </li>
-      }
-    </ul>
+    <Legend motives={@tally.motives}/>
+    <Caption subject={@subject} clues={clues}/>
   </section>
+}
+
+view Legend(motives: [Motive]) {
+  <ul class="legend" aria-label="Motives">
+    for motive in Motive.all {
+      <li class.out={not motives.has(motive)}>
+        <SuitIcon motive={motive}/>{cast.motive_label(motive)}
+      </li>
+    }
+  </ul>
 }
 
 type Fate = standing | threatened | struck | gone
@@ -122,6 +138,7 @@ view RowHeading(guest: Guest, is_out: Bool) {
 
 view ColumnHeading(method: Method, is_out: Bool) {
   <g class="heading" class.out={is_out} transform="translate({column_middle(method)} 26)">
+    <circle class="target" r="30"/>
     <MethodSign method={method}/>
     <text y="40">{cast.method_label(method)}</text>
   </g>
@@ -136,6 +153,7 @@ view Mark(solution: Solution, fate: Fate) {
     transform="translate({x} {y})"
     style.--delay="{(x + y) / 2}ms"
   >
+    <circle class="target" r="16"/>
     <Suit motive={solution.motive}/>
     if fate == :struck { <path class="stroke" d="M-9 8 9-8" pathLength="1"/> }
   </g>

@@ -8,7 +8,7 @@ import ../words/findings { finding }
 import ../words/inquiries { opening }
 import ../words/phrases { chapter_name, consequence }
 import ./offer { OfferCard }
-import ./typography { NextButton, PageTitle }
+import ./parts { NextButton, PageTitle }
 
 pub view Prologue(on.next) {
   <PageTitle kicker="Prologue" title="In Which a Swan Leaves a Puddle"/>

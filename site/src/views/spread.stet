@@ -1,7 +1,7 @@
 // The open book, with the board beside it.
 import ../art/room { Room }
 import ../desk
-import ../rules/clues { Clue, Inquiry, left_by }
+import ../rules/clues { Clue, Inquiry }
 import ../rules/draft { page_of }
 import ../rules/story { Story }
 import ./board { Board }
@@ -15,7 +15,6 @@ pub view Spread(story: Story, page_number: Int, on.turn: Int) {
 
   // The clues that have been found by the end of this page.
   live known = story.clues[..page_number.clamp(0, story.clues.size)].list()
-  live earlier = if @page is :written(chapter) { @known[..chapter - 1].list() } else { @known }
 
   live inquiry: Inquiry? = match @page {
     :written(chapter) => story.clues[chapter - 1].inquiry
@@ -72,7 +71,7 @@ pub view Spread(story: Story, page_number: Int, on.turn: Int) {
       </article>
     </div>
     <div class="easel">
-      <Board standing={left_by(@known)} earlier={left_by(@earlier)} preview={@preview}/>
+      <Board clues={@known} shows_strokes={@page is :written(_)} preview={@preview}/>
     </div>
   </main>
 }

@@ -1,5 +1,6 @@
-// Pieces that every page of the book has.
+// Small pieces that several views share.
 import icons { Icon }
+import widgets/dialog
 
 // The focus comes here when a page is turned.
 pub view PageTitle(kicker: Str, title: Str) {
@@ -15,4 +16,17 @@ pub view NextButton(label: Str, on.press) {
     {label}
     <Icon name={icons.arrow_right}/>
   </button>
+}
+
+// A dialog that's laid over the book.
+pub view Folder(title: Str, children: view(), on.close) {
+  <dialog.Dialog class="folder" aria-label={title} on.close={on.close()}>
+    <header>
+      <h2>{title}</h2>
+      <button class="ghost icon" aria-label="Close" on.click={on.close()}>
+        <Icon name={icons.x}/>
+      </button>
+    </header>
+    children()
+  </dialog.Dialog>
 }
