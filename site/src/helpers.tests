@@ -4,18 +4,34 @@ import test_tabs { BrowserTab, css, open_tab }
 pub fn offer(clue: Str) -> Text { css("[data-clue={clue}]") }
 
 // Opens a new book, and chooses these clues. It stays on the last one's chapter.
-pub fn write(clues: [Str]) -> BrowserTab {
+pub fn write(clues: [Text]) -> BrowserTab {
   tab = open_tab("/")
   tab.click("Send for the Inspector")
   supply(tab, clues)
   tab
 }
 
-pub fn supply(tab: BrowserTab, clues: [Str]) {
+pub fn supply(tab: BrowserTab, clues: [Text]) {
   for at, clue in clues {
     if at > 0 { tab.click("Turn the page") }
     tab.click(offer(clue))
   }
+}
+
+// A book of eight chapters, in which Lola Plover lies and four clues are red herrings.
+pub const long_book: List<Text> = [
+  "muddy_water", "silent_night", "wet_galoshes", "missing_tonic", "no_romance", "no_grudges",
+  "blank_blotter", "silent_dog",
+]
+
+// A book of three chapters, in which the Canon gives himself away.
+pub const short_book: List<Text> = ["salt_water", "wet_brogues", "teal_slips"]
+
+// Writes a whole book, and turns to its summation.
+pub fn finish(clues: [Text]) -> BrowserTab {
+  tab = write(clues)
+  tab.click("Gather the guests")
+  tab
 }
 
 // Checks the count on the board against the marks that are drawn, and against the right answer.

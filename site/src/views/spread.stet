@@ -7,9 +7,11 @@ import ../rules/story { Story }
 import ./board { Board }
 import ./chapter { Prologue, UnwrittenChapter, WrittenChapter }
 import ./contents { Contents }
+import ./ending { Ending }
 
 pub view Spread(story: Story, page_number: Int, on.turn: Int) {
   var considered: Clue? = none
+  var followed: List<Clue>? = none
 
   live page = page_of(story, page_number)
 
@@ -31,8 +33,11 @@ pub view Spread(story: Story, page_number: Int, on.turn: Int) {
     none
   }
 
+  live argument = if @page == :summation { @followed } else { none }
+
   fn turn_to(number: Int) {
     @considered = none
+    @followed = none
     on.turn(number)
     show_page()
   }
@@ -66,12 +71,16 @@ pub view Spread(story: Story, page_number: Int, on.turn: Int) {
             on.next={turn_to(chapter + 1)}
             on.rewrite={rewrite_from(chapter)}
           />
-          :summation => <h2 id="page-title" tabindex="-1">"The Summation"</h2>
+          :summation => <Ending story={story} on.follow={@followed = value}/>
         }
       </article>
     </div>
     <div class="easel">
-      <Board clues={@known} shows_strokes={@page is :written(_)} preview={@preview}/>
+      <Board
+        clues={@argument else @known}
+        shows_strokes={@argument is not none or @page is :written(_)}
+        preview={@preview}
+      />
     </div>
   </main>
 }

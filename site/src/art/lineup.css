@@ -1,0 +1,1 @@
+.lighting { animation: ink-in 1.4s 0.3s backwards; }

@@ -1,0 +1,38 @@
+// The words that join the summation together. None of them states a fact about the crime.
+import ../rules/clues { Clue }
+import ../rules/solutions { Guest, Solution }
+import ./findings { finding }
+import ./phrases { chapter_name }
+
+// A book is named for its last clue, so that its title doesn't give the thief away.
+pub fn title(clues: [Clue]) -> Text {
+  last = clues.last() else panic("a book has at least one chapter")
+  "The Case of the {finding(last).subject}"
+}
+
+expect title([:salt_water, :silent_dog]) == "The Case of the Incurious Dog"
+
+// What she says before a step of her argument, where it changes direction.
+pub fn lead_in(previous: Clue?, clue: Clue, culprit: Guest) -> Text? {
+  witness = clue.inquiry.witness
+  if witness == culprit { return "I have kept one guest for the end." }
+  if previous is none and witness is none { return "Consider the evidence." }
+  if previous?.inquiry.witness is none and witness is not none { return "Now for the guests." }
+  none
+}
+
+// The chapter in which the thief told her something that the verdict shows to be false.
+pub fn reproach(clues: [Clue], verdict: Solution) -> Text? {
+  at = try clues.find_where(clue => clue.is_lie(verdict))
+  pronoun = if verdict.culprit.is_lady() { "she" } else { "he" }
+  "What is more, {pronoun} lied to me in {chapter_name(at + 1)}."
+}
+
+pub table last_word(culprit: Guest) -> Str {
+  :heron   => "“Prison?” said Lady Heron. “I suppose that somebody has to open the prisoners’ letters.”"
+  :coot    => "“Outflanked, by Jove,” said the Colonel. He held out his wrists, and was asleep before they reached the door."
+  :teal    => "“I forgive you, Inspector,” said the Canon, which everybody felt was the wrong way round."
+  :bittern => "Dr. Bittern took her own pulse. “Guilty,” she said. “How interesting.”"
+  :plover  => "Lola Plover rose, and waited for silence. “From the top, darling,” she said. “I don’t think they heard at the back.”"
+  :snipe   => "“I say, that’s awfully clever,” said Freddie. “What time do they have lunch in prison?”"
+}
