@@ -24,6 +24,19 @@ body { background: var(--night); }
 
 .prose { margin: 0; font-size: 1.05rem; line-height: 1.42; }
 
+.page-foot {
+  display: flex;
+  flex-wrap: wrap;
+  justify-content: end;
+  gap: 0.5rem;
+  margin-top: auto;
+  padding-top: 0.3rem;
+}
+
+.page-foot :is(button, .button):not(.primary) { color: var(--ink); background: #e9ddc0; }
+.page-foot button.ghost.ghost { background: none; }
+.page-foot :is(button, .button):not(.primary):is(:hover, [aria-pressed="true"]) { background: #dccda8; }
+
 @keyframes ink-in { from { opacity: 0; } }
 
 /* Drawings */

@@ -16,18 +16,19 @@ pub fn worst_case(inquiry: Inquiry, standing: [Solution]) -> Size {
   counts.max() else panic("every inquiry has a result")
 }
 
-// The sum of the squares of the inquiry's shares, which is least when they're equal.
-fn unevenness(inquiry: Inquiry, standing: [Solution]) -> Int {
+// How many solutions the inquiry would leave on average, if all were equally likely. It's
+// multiplied by their number, to keep it whole.
+fn average_case(inquiry: Inquiry, standing: [Solution]) -> Int {
   inquiry.results().sum(clue => Int(survivors(clue, standing)).pow(2))
 }
 
 // The reader chooses the result and is working against her, so she plans for the worst one. Between
-// inquiries whose worst is the same, she takes the one that divides the rest more evenly.
+// inquiries whose worst is the same, she takes the one that's better on average.
 pub fn best_inquiry(standing: [Solution]) -> Inquiry {
   claim every other: Inquiry { worst_case(result, standing) <= worst_case(other, standing) }
 
   best =
-    Inquiry.all.min_by(inquiry => (worst_case(inquiry, standing), unevenness(inquiry, standing)))
+    Inquiry.all.min_by(inquiry => (worst_case(inquiry, standing), average_case(inquiry, standing)))
   best else panic("there are inquiries")
 }
 

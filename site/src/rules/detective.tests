@@ -15,6 +15,6 @@ test "she prefers three ways to two when the worst result is the same" {
     Solution { culprit: :plover, method: :otter, motive: :money },
     Solution { culprit: :snipe, method: :otter, motive: :money },
   ]
-  expect worst_case(:heron, standing) == 2 and unevenness(:heron, standing) == 8
-  expect unevenness(best_inquiry(standing), standing) == 6
+  expect worst_case(:heron, standing) == 2 and average_case(:heron, standing) == 8
+  expect average_case(best_inquiry(standing), standing) == 6
 }

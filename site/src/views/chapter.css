@@ -24,11 +24,4 @@ h3 span { color: var(--oxblood); font-style: italic; font-weight: normal; }
 
 .outcome { display: grid; gap: 0.8rem; outline: none; animation: ink-in 0.6s; }
 
-footer {
-  display: flex;
-  flex-wrap: wrap;
-  justify-content: end;
-  gap: 0.5rem;
-  margin-top: auto;
-  padding-top: 0.3rem;
-}
+.closure { margin: 0; color: var(--oxblood); font-size: 1.1rem; font-weight: bold; text-align: center; }

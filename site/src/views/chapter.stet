@@ -1,14 +1,15 @@
 // The pages that lead up to the summation.
 import icons { Icon }
 import ../rules/clues { Clue, Inquiry, left_by }
-import ../rules/library { last_chapter }
+import ../rules/library { last_chapter, reach }
 import ../rules/story { Story }
 import ../rules/tally { ruled_out }
 import ../words/findings { finding }
 import ../words/inquiries { opening }
-import ../words/phrases { chapter_name, consequence }
+import ../words/phrases { chapter_name, closure, consequence }
 import ./offer { OfferCard }
 import ./parts { NextButton, PageTitle }
+import ./reasoning { Reasoning }
 
 pub view Prologue(on.next) {
   <PageTitle kicker="Prologue" title="In Which a Swan Leaves a Puddle"/>
@@ -26,10 +27,15 @@ pub view Prologue(on.next) {
     " Every clue wipes solutions off the board, until somebody has to be guilty. "
     "Can you keep her guessing until {chapter_name(last_chapter)}?"
   </p>
-  <footer><NextButton label="Send for the Inspector" on.press={on.next()}/></footer>
+  <footer class="page-foot">
+    <NextButton label="Send for the Inspector" on.press={on.next()}/>
+  </footer>
 }
 
 pub view UnwrittenChapter(story: Story, on.consider: Clue?, on.choose: Clue) {
+  var has_asked_editor = false
+  var shows_reasoning = false
+
   live inquiry = story.next_inquiry()
 
   <Opening chapter={story.clues.size + 1} inquiry={@inquiry}/>
@@ -39,11 +45,27 @@ pub view UnwrittenChapter(story: Story, on.consider: Clue?, on.choose: Clue) {
       <OfferCard
         offer={offer}
         standing={story.standing}
+        reach={if @has_asked_editor { reach(story.clues + [offer.clue]) } else { none }}
         on.consider={on.consider(if value { offer.clue } else { none })}
         on.choose={on.choose(offer.clue)}
       />
     }
   </div>
+  <footer class="page-foot">
+    <button class="ghost small" on.click={@shows_reasoning = true}>
+      <Icon name={icons.notebook_pen}/>"Why this inquiry?"
+    </button>
+    <button
+      class="ghost small"
+      aria-pressed={@has_asked_editor}
+      on.click={@has_asked_editor = not @has_asked_editor}
+    >
+      <Icon name={icons.lightbulb}/>"Ask your editor"
+    </button>
+  </footer>
+  if @shows_reasoning {
+    <Reasoning story={story} on.close={@shows_reasoning = false}/>
+  }
 }
 
 // The chapter that ends with the last of these clues.
@@ -61,8 +83,9 @@ pub view WrittenChapter(clues: [Clue], on.next, on.rewrite) {
       " {words.meaning} "
       <em>{consequence(lost)}</em>
     </p>
+    if standing.size == 1 { <p class="closure">{closure(clues.size)}</p> }
   </div>
-  <footer>
+  <footer class="page-foot">
     <button class="ghost" on.click={if event.click_count <= 1 { on.rewrite() }}>
       <Icon name={icons.eraser}/>
       "Rewrite from here"

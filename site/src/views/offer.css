@@ -20,6 +20,8 @@
 
 .words, .leaves { display: grid; gap: 0.1rem; }
 .meaning { color: var(--faint-ink); font-size: 0.88rem; }
+.hint { color: #22335f; font-size: 0.88rem; font-style: italic; }
+.hopeful { color: #17613a; font-weight: bold; }
 
 svg { width: 100%; height: auto; padding: 2px; background: #223735; border-radius: 3px; }
 .lost { fill: #ffffff1a; }

@@ -1,12 +1,15 @@
 // One of the results that the reader can choose.
 import ../rules/clues { narrowed }
+import ../rules/library { last_chapter }
 import ../rules/solutions { Solution }
 import ../rules/story { Offer }
 import ../rules/tally { in_play }
 import ../words/findings { finding }
+import ../words/phrases { chapter_name }
 
+// `reach` is the editor's hint, of how many chapters the book could still have.
 // `on.consider` is true while the pointer or the focus is on the card.
-pub view OfferCard(offer: Offer, standing: [Solution], on.consider: Bool, on.choose) {
+pub view OfferCard(offer: Offer, standing: [Solution], reach: Int?, on.consider: Bool, on.choose) {
   words = finding(offer.clue)
   left = narrowed(standing, offer.clue)
 
@@ -22,6 +25,12 @@ pub view OfferCard(offer: Offer, standing: [Solution], on.consider: Bool, on.cho
     <span class="words">
       <strong class="fact">{words.fact}</strong>
       <span class="meaning">{words.meaning}</span>
+      if reach is some(chapter) {
+        <span class="hint" class.hopeful={chapter == last_chapter}>
+          if chapter == last_chapter { "This can last until " } else { "This will be over by " }
+          "{chapter_name(chapter)}."
+        </span>
+      }
     </span>
     <Thumbnail standing={standing} left={left}/>
     <span class="leaves">

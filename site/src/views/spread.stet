@@ -3,11 +3,13 @@ import ../art/room { Room }
 import ../desk
 import ../rules/clues { Clue, Inquiry }
 import ../rules/draft { page_of }
+import ../rules/library { ending_in }
 import ../rules/story { Story }
 import ./board { Board }
 import ./chapter { Prologue, UnwrittenChapter, WrittenChapter }
 import ./contents { Contents }
 import ./ending { Ending }
+import ./letter { Letter }
 
 pub view Spread(story: Story, page_number: Int, on.turn: Int) {
   var considered: Clue? = none
@@ -49,6 +51,7 @@ pub view Spread(story: Story, page_number: Int, on.turn: Int) {
   }
 
   fn rewrite_from(chapter: Int) {
+    @followed = none
     desk.rewrite_from(chapter)
     show_page()
   }
@@ -61,6 +64,7 @@ pub view Spread(story: Story, page_number: Int, on.turn: Int) {
         match @page {
           :prologue => <Prologue on.next={turn_to(1)}/>
           :unwritten(_) => <UnwrittenChapter
+            key={story.clues.size}
             story={story}
             on.consider={@considered = value}
             on.choose={choose(value)}
@@ -71,7 +75,16 @@ pub view Spread(story: Story, page_number: Int, on.turn: Int) {
             on.next={turn_to(chapter + 1)}
             on.rewrite={rewrite_from(chapter)}
           />
-          :summation => <Ending story={story} on.follow={@followed = value}/>
+          :summation => {
+            <Ending story={story} on.follow={@followed = value}/>
+            if story.verdict() is some(verdict) {
+              <Letter
+                book={ending_in(verdict)}
+                on.rewrite={rewrite_from(value)}
+                on.restart={rewrite_from(1)}
+              />
+            }
+          }
         }
       </article>
     </div>

@@ -44,7 +44,7 @@ pub fn finding(clue: Clue) -> Finding {
       meaning: "She is the thief, and it was not for love.",
       passage: "“Love!” said Lady Heron. “As though I would do it for that.” "
         + "The clock was heard to tick for some time.",
-      subject: "Indignant Dowager",
+      subject: "Ticking Clock",
     }
 
     :lantern => Finding {
@@ -118,7 +118,7 @@ pub fn finding(clue: Clue) -> Finding {
       meaning: "She is the thief, and no door, hatch or skylight was opened in the night.",
       passage: "“There was nothing to hear, darling. I never touched a hinge.” "
         + "She had always been unable to let a performance go uncredited.",
-      subject: "Vain Soprano",
+      subject: "Uncredited Performance",
     }
 
     :full_larder => Finding {

@@ -86,3 +86,20 @@ pub fn opening(inquiry: Inquiry) -> Opening {
     }
   }
 }
+
+// The inquiry as she would jot it down.
+pub table errand(inquiry: Inquiry) -> Str {
+  :water    => "Taste the water"
+  :heron    => "Question Lady Heron"
+  :coot     => "Question Colonel Coot"
+  :teal     => "Question Canon Teal"
+  :bittern  => "Question Dr. Bittern"
+  :plover   => "Question Lola Plover"
+  :snipe    => "Question Freddie Snipe"
+  :carpet   => "Search the carpet"
+  :boots    => "Feel the boots"
+  :blotter  => "Read the blotter"
+  :portrait => "Uncover the portrait"
+  :dog      => "Consider the dog"
+  :butler   => "Ring for the butler"
+}
