@@ -1,4 +1,5 @@
 // Everything that might have happened to the Swan: a culprit, a method and a motive.
+import json { Json }
 
 pub type Guest = heron | coot | teal | bittern | plover | snipe
 
@@ -7,6 +8,7 @@ pub type Method = ice_double | ice_key | aquarium | diving_suit | fishing_rod | 
 pub type Motive = love | money | revenge | fear
 
 pub data Solution { culprit: Guest, method: Method, motive: Motive }
+pub Solution is Json
 
 pub const all_solutions: List<Solution> = combinations()
 

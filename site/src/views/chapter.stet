@@ -11,7 +11,7 @@ import ./offer { OfferCard }
 import ./parts { NextButton, PageTitle }
 import ./reasoning { Reasoning }
 
-pub view Prologue(on.next) {
+pub view Prologue(is_own: Bool, on.next) {
   <PageTitle kicker="Prologue" title="In Which a Swan Leaves a Puddle"/>
   <p class="prose opening">
     "The Admiral had won the Crystal Swan again. At seven it stood in the trophy room of Highwater "
@@ -23,9 +23,14 @@ pub view Prologue(on.next) {
     <em>"Not even this page."</em>
   </p>
   <p class="brief">
-    "Inspector Dowse chooses where to look, and " <strong>"you choose what she finds."</strong>
-    " Every clue wipes solutions off the board, until somebody has to be guilty. "
-    "Can you keep her guessing until {chapter_name(last_chapter)}?"
+    if is_own {
+      "Inspector Dowse chooses where to look, and " <strong>"you choose what she finds."</strong>
+      " Every clue wipes solutions off the board, until somebody has to be guilty. "
+      "Can you keep her guessing until {chapter_name(last_chapter)}?"
+    } else {
+      "Inspector Dowse chose where to look, and " <strong>"a reader chose what she found."</strong>
+      " Turn the pages, and watch those choices make somebody guilty."
+    }
   </p>
   <footer class="page-foot">
     <NextButton label="Send for the Inspector" on.press={on.next()}/>
@@ -69,7 +74,7 @@ pub view UnwrittenChapter(story: Story, on.consider: Clue?, on.choose: Clue) {
 }
 
 // The chapter that ends with the last of these clues.
-pub view WrittenChapter(clues: [Clue], on.next, on.rewrite) {
+pub view WrittenChapter(clues: [Clue], is_own: Bool, on.next, on.rewrite) {
   clue = clues.last() else return
   standing = left_by(clues)
   lost = ruled_out(left_by(clues[..clues.size - 1]), standing)
@@ -83,13 +88,15 @@ pub view WrittenChapter(clues: [Clue], on.next, on.rewrite) {
       " {words.meaning} "
       <em>{consequence(lost)}</em>
     </p>
-    if standing.size == 1 { <p class="closure">{closure(clues.size)}</p> }
+    if is_own and standing.size == 1 { <p class="closure">{closure(clues.size)}</p> }
   </div>
   <footer class="page-foot">
-    <button class="ghost" on.click={if event.click_count <= 1 { on.rewrite() }}>
-      <Icon name={icons.eraser}/>
-      "Rewrite from here"
-    </button>
+    if is_own {
+      <button class="ghost" on.click={if event.click_count <= 1 { on.rewrite() }}>
+        <Icon name={icons.eraser}/>
+        "Rewrite from here"
+      </button>
+    }
     <NextButton
       label={if standing.size == 1 { "Gather the guests" } else { "Turn the page" }}
       on.press={on.next()}

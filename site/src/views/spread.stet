@@ -11,7 +11,8 @@ import ./contents { Contents }
 import ./ending { Ending }
 import ./letter { Letter }
 
-pub view Spread(story: Story, page_number: Int, on.turn: Int) {
+// Only the reader's own book can be rewritten.
+pub view Spread(story: Story, page_number: Int, is_own: Bool, on.turn: Int) {
   var considered: Clue? = none
   var followed: List<Clue>? = none
 
@@ -57,12 +58,12 @@ pub view Spread(story: Story, page_number: Int, on.turn: Int) {
   }
 
   <main class="spread">
-    <div class="book" id="book">
+    <div class="book">
       <Contents story={story} page={@page} on.turn={turn_to(value)}/>
       <article class="leaf">
         if @page != :summation { <Room clues={@known} inquiry={@inquiry}/> }
         match @page {
-          :prologue => <Prologue on.next={turn_to(1)}/>
+          :prologue => <Prologue is_own={is_own} on.next={turn_to(1)}/>
           :unwritten(_) => <UnwrittenChapter
             key={story.clues.size}
             story={story}
@@ -72,16 +73,21 @@ pub view Spread(story: Story, page_number: Int, on.turn: Int) {
           :written(chapter) => <WrittenChapter
             key={chapter}
             clues={@known}
+            is_own={is_own}
             on.next={turn_to(chapter + 1)}
             on.rewrite={rewrite_from(chapter)}
           />
           :summation => {
             <Ending story={story} on.follow={@followed = value}/>
-            if story.verdict() is some(verdict) {
+            if not is_own {
+              <footer class="page-foot">
+                <a class="button primary" href="?">"Now you supply the clues"</a>
+              </footer>
+            } else if story.verdict() is some(verdict) {
               <Letter
                 book={ending_in(verdict)}
+                shelf={desk.shelf}
                 on.rewrite={rewrite_from(value)}
-                on.restart={rewrite_from(1)}
               />
             }
           }

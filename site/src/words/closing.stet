@@ -5,10 +5,11 @@ import ./findings { finding }
 import ./phrases { chapter_name }
 
 // A book is named for its last clue, so that its title doesn't give the thief away.
-pub fn title(clues: [Clue]) -> Text {
-  last = clues.last() else panic("a book has at least one chapter")
-  "The Case of the {finding(last).subject}"
+pub fn subject(clues: [Clue]) -> Text {
+  finding(clues.last() else panic("a book has at least one chapter")).subject
 }
+
+pub fn title(clues: [Clue]) -> Text { "The Case of the {subject(clues)}" }
 
 expect title([:salt_water, :silent_dog]) == "The Case of the Incurious Dog"
 

@@ -1,0 +1,38 @@
+// The books that the reader has finished.
+import json { Json }
+import ./library { Book, ending_in }
+import ./solutions { Guest, Solution }
+
+// A book is saved as its verdict, which is enough to tell its whole story.
+pub data Shelf { verdicts: List<Solution> = [] }
+pub Shelf is Json
+
+pub fn Shelf.add(edit self, verdict: Solution) {
+  claim @verdicts.has(verdict) and every earlier in old @verdicts { @verdicts.has(earlier) }
+
+  if not @verdicts.has(verdict) { @verdicts.push(verdict) }
+}
+
+// In the order that they were first finished.
+pub fn Shelf.books(self) -> List<Book> {
+  var found = List<Book>()
+  for at, verdict in @verdicts {
+    if not @verdicts[..at].has(verdict) { found.push(ending_in(verdict)) }
+  }
+
+  found
+}
+
+// The guests who have been unmasked in the last chapter.
+pub fn Shelf.trophies(self) -> List<Guest> {
+  long_books = @books().filter(book => book.goes_the_distance())
+  Guest.all.filter(guest => long_books.any(book => book.verdict.culprit == guest))
+}
+
+test "a trophy needs a book of full length, and a book is counted once" {
+  short = Solution { culprit: :teal, method: :diving_suit, motive: :revenge }
+  long = Solution { culprit: :plover, method: :fishing_rod, motive: :fear }
+  shelf = Shelf { verdicts: [long, short, long] }
+  expect shelf.books().map(book => book.verdict) == [long, short]
+  expect shelf.trophies() == [:plover]
+}

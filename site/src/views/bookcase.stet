@@ -1,0 +1,63 @@
+// The reader's finished books, and the guests whom they've unmasked in the last chapter.
+import ../art/emblems { SuitIcon }
+import ../art/people { Cameo }
+import ../rules/library { Book, books, last_chapter }
+import ../rules/shelf { Shelf }
+import ../rules/solutions { Guest }
+import ../words/cast
+import ../words/closing
+import ./parts { Folder }
+
+pub view Bookcase(shelf: Shelf, on.close) {
+  written = shelf.books()
+
+  <Folder title="Your Collected Works" on.close={on.close()}>
+    <p class="total">
+      if written.is_empty() {
+        "Nothing yet. Each mystery that you finish will be kept here, and one of {last_chapter} chapters is bound in gilt."
+      } else {
+        "You have written {written.size} of the {books.size} possible books. Take one down to read it again."
+      }
+    </p>
+    <ul class="books">
+      for book in written { <li><Spine book={book} on.open={on.close()}/></li> }
+    </ul>
+    <Trophies won={shelf.trophies()}/>
+  </Folder>
+}
+
+// A longer book is taller and thicker.
+view Spine(book: Book, on.open) {
+  title = closing.title(book.clues)
+
+  <a
+    class="spine cloth-{book.verdict.culprit.name}"
+    class.gilt={book.goes_the_distance()}
+    style.--chapters={book.clues.size}
+    href="?book={book.number}"
+    aria-label="{title}, in {book.clues.size} chapters: {cast.theory(book.verdict)}"
+    on.click={on.open()}
+  >
+    <SuitIcon motive={book.verdict.motive}/>
+    <span class="title">{closing.subject(book.clues)}</span>
+    <small>"{book.clues.size} ch."</small>
+  </a>
+}
+
+pub view Trophies(won: [Guest]) {
+  <figure class="trophies">
+    <figcaption>"Unmasked in the last chapter: {won.size} of {Guest.all.size}"</figcaption>
+    <div>
+      for guest in Guest.all {
+        <svg
+          viewBox="-53 -53 106 106"
+          class.won={won.has(guest)}
+          role="img"
+          aria-label={cast.name(guest) + if won.has(guest) { ", unmasked" } else { ", not yet" }}
+        >
+          <Cameo guest={guest}/>
+        </svg>
+      }
+    </div>
+  </figure>
+}
