@@ -5,7 +5,7 @@
 :root {
   --font-sans: "Iowan Old Style", "Palatino Linotype", Palatino, Georgia, "Liberation Serif", serif;
   --font-heading: var(--font-sans);
-  --font-size: 17px;
+  --font-size: 1.0625rem;
   --radius: 4px;
 
   --night: #10201f;
@@ -17,10 +17,15 @@
   --chalk: #eef0e4;
   --faint-chalk: #b4c3ba;
 
-  --spread-height: clamp(32rem, 100dvh - 4.7rem, 48rem);
+  --spread-height: clamp(32rem, 100dvh - 4.7rem, 50rem);
 }
 
-body { background: var(--night); }
+/* Beside the board, the whole spread is scaled so that a chapter fits the window. */
+@media (width > 56rem) {
+  html { font-size: clamp(0.82rem, min(1.93vh, 1.3vw), 1.3rem); }
+}
+
+html, body { background: var(--night); }
 
 .prose { margin: 0; font-size: 1.05rem; line-height: 1.42; }
 

@@ -1,5 +1,5 @@
 import test_tabs { css, open_tab }
-import ./helpers { expect_standing, is_standing, offer, supply, write }
+import ./helpers { expect_standing, is_standing, long_book, offer, supply, write }
 
 with test_tabs
 
@@ -157,4 +157,44 @@ test "the facts give the traits that the clues depend on" {
     == ["indoors", "before the locking", "sets foot in the room"]
   tab.press("escape")
   expect tab.count(css("dialog")) == 0 and tab.is_focused("The facts")
+}
+
+test "a double click doesn't choose a clue on the next page" {
+  tab = open_tab("/")
+  tab.resize(1280, 800)
+  tab.double_click("Send for the Inspector")
+  expect_standing(tab, 144)
+  tab.double_click(offer("muddy_water"))
+  expect tab.texts(css(".note strong")) == ["The water tasted of mud."]
+  tab.double_click("Turn the page")
+  expect tab.texts(css("nav b")) == ["144", "48"] and tab.count(css(".offer")) == 3
+}
+
+test "every page fits a small phone" {
+  set_time_limit(2m)
+  tab = open_tab("/")
+  tab.resize(340, 700)
+  root = css("html")
+  expect not tab.overflows_horizontally(root)
+  tab.click("Send for the Inspector")
+  expect not tab.overflows_horizontally(root)
+  supply(tab, long_book)
+  expect not tab.overflows_horizontally(root)
+  tab.click("Gather the guests")
+  expect not tab.overflows_horizontally(root)
+  for popup in ["The facts", "Your shelf"] {
+    tab.click(popup)
+    expect not tab.overflows_horizontally(css("dialog"))
+    tab.click("Close")
+  }
+}
+
+test "the count matches the marks after any pressing of buttons" {
+  set_time_limit(2m)
+  tab = write(["icy_water"])
+  for _ in 0..20 {
+    tab.run_random_steps(6)
+    marks = tab.count(css(".mark.standing")) + tab.count(css(".mark.threatened"))
+    expect marks >= 1 and tab.texts(css(".count")) == ["{marks}"]
+  }
 }

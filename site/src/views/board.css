@@ -68,3 +68,9 @@ h2 { margin: 0; color: inherit; font-size: 1.2rem; font-weight: normal; }
 
 @keyframes draw { from { stroke-dashoffset: 1.1; } }
 @keyframes arrive { from { opacity: 0; scale: 1.4; } }
+
+@media (max-width: 36rem) {
+  .board { padding: 0.6rem 0.3rem; border-width: 0.35rem; }
+  .heading text { font-size: 16.5px; letter-spacing: -0.04em; }
+  .legend { gap: 0.8rem; font-size: 0.95rem; }
+}

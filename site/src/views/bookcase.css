@@ -43,6 +43,6 @@ small { color: inherit; font-size: 0.7rem; white-space: nowrap; }
 
 .trophies { display: grid; gap: 0.4rem; margin: 0.6rem 0 0; text-align: center; }
 .trophies figcaption { margin: 0; color: inherit; font-size: 0.95rem; }
-.trophies div { display: flex; justify-content: center; gap: 0.5rem; }
-.trophies svg { width: 3.6rem; min-width: 0; opacity: 0.3; filter: grayscale(1); }
+.trophies div { display: grid; grid-template-columns: repeat(6, minmax(0, 3.6rem)); justify-content: center; gap: 0.4rem; }
+.trophies svg { width: 100%; opacity: 0.3; filter: grayscale(1); }
 .trophies .won { opacity: 1; filter: drop-shadow(0 0 5px #e3b030); }

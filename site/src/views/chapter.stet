@@ -92,7 +92,7 @@ pub view WrittenChapter(clues: [Clue], is_own: Bool, on.next, on.rewrite) {
   </div>
   <footer class="page-foot">
     if is_own {
-      <button class="ghost" on.click={if event.click_count <= 1 { on.rewrite() }}>
+      <button class="ghost" on.click={on.rewrite()}>
         <Icon name={icons.eraser}/>
         "Rewrite from here"
       </button>

@@ -23,3 +23,8 @@ button:focus-visible { outline: 2px solid var(--oxblood); outline-offset: -4px; 
 
 small { color: inherit; font-size: 0.72rem; }
 span { display: grid; place-items: center; height: 1.1rem; }
+
+@media (max-width: 36rem) {
+  nav { gap: 2px; }
+  small { font-size: 0.66rem; }
+}

@@ -30,3 +30,14 @@ em { color: var(--oxblood); }
 }
 
 h3 { margin: 0; color: var(--oxblood); font-size: 1.4rem; line-height: 1.2; text-align: center; }
+
+.tip { margin: 0; color: var(--faint-ink); font-size: 0.85rem; text-align: end; }
+
+@media (max-width: 56rem) {
+  .tip { display: none; }
+}
+
+@media (max-width: 36rem) {
+  li { grid-template-columns: 1fr auto; gap: 0; }
+  li p { grid-area: 2 / 1 / auto / -1; }
+}

@@ -41,6 +41,7 @@ pub view Ending(story: Story, on.follow: List<Clue>?) {
       </li>
     }
   </ol>
+  <p class="tip">"Point at a step to follow it on the board."</p>
   <Accusation clues={story.clues} verdict={summation.verdict}/>
   <p class="prose">{closing.last_word(culprit)}</p>
 }

@@ -29,3 +29,10 @@ svg { width: 100%; height: auto; padding: 2px; background: #223735; border-radiu
 .leaves { color: var(--faint-ink); font-size: 0.85rem; text-align: center; white-space: nowrap; }
 .leaves b { color: var(--oxblood); font-size: 1.5rem; }
 .leaves small { font-size: 0.8rem; }
+
+@media (max-width: 36rem) {
+  .offer { grid-template-columns: minmax(0, 1fr) 4.2rem; gap: 0.1rem 0.4rem; }
+  .words { grid-row: span 2; }
+  svg { justify-self: center; width: 3.2rem; }
+  .leaves b { font-size: 1.2rem; }
+}

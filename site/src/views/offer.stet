@@ -20,7 +20,7 @@ pub view OfferCard(offer: Offer, standing: [Solution], reach: Int?, on.consider:
     on.pointerleave={on.consider(false)}
     on.focus={on.consider(true)}
     on.blur={on.consider(false)}
-    on.click={if event.click_count <= 1 { on.choose() }}
+    on.click={on.choose()}
   >
     <span class="words">
       <strong class="fact">{words.fact}</strong>

@@ -10,9 +10,8 @@ pub view PageTitle(kicker: Str, title: Str) {
   </hgroup>
 }
 
-// The second half of a double click would land on the next page, so only the first half counts.
 pub view NextButton(label: Str, on.press) {
-  <button class="primary" on.click={if event.click_count <= 1 { on.press() }}>
+  <button class="primary" on.click={on.press()}>
     {label}
     <Icon name={icons.arrow_right}/>
   </button>
