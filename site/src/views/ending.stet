@@ -95,7 +95,7 @@ view Accusation(clues: [Clue], verdict: Solution) {
     <p class="prose">
       "“"
       <span class="quoted">{cast.how_it_works(verdict.method)}</span>
-      " As for the reason: "
+      " And why? "
       <span class="quoted">{cast.gossip(verdict.culprit, verdict.motive)}</span>
       " "
       <span class="quoted">{cast.temptation(verdict.motive)}</span>

@@ -103,7 +103,7 @@ pub fn finding(clue: Clue) -> Finding {
       fact: "Lola Plover said that no hinge had creaked.",
       meaning: "If she is innocent, no door, hatch or skylight was opened in the night. "
         + "If she is the thief, one was.",
-      passage: "“Not a note, darling. And every hinge in this house is a contralto.”",
+      passage: "“Not one hinge, darling. And every hinge in this house is a contralto.”",
       subject: "Silent Night",
     }
     :creaking_hinge => Finding {
@@ -116,7 +116,7 @@ pub fn finding(clue: Clue) -> Finding {
     :plover_slips => Finding {
       fact: "Lola Plover let something slip.",
       meaning: "She is the thief, and no door, hatch or skylight was opened in the night.",
-      passage: "“There was nothing to hear, darling. I never touched a hinge.” "
+      passage: "“Hinges, darling? I never touched a hinge.” "
         + "She had always been unable to let a performance go uncredited.",
       subject: "Uncredited Performance",
     }

@@ -39,7 +39,7 @@ pub fn opening(inquiry: Inquiry) -> Opening {
     :plover => Opening {
       title: "In Which Miss Plover Sings",
       text: "Lola Plover, who could name the key of a sneeze, had the bedroom next to the "
-        + "trophy room. The Inspector asked what she had heard in the night.",
+        + "trophy room. The Inspector asked whether she had heard anything being opened.",
       question: "What did Miss Plover say?",
     }
     :snipe => Opening {
