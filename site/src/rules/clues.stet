@@ -111,10 +111,9 @@ pub fn Clue.allows(self, solution: Solution) -> Bool {
 }
 
 // Whatever happened, an inquiry has exactly one result. So its clues divide the solutions.
-claim every inquiry: Inquiry {
-  every solution: Solution {
-    Clue.all.count(clue => clue.inquiry == inquiry and clue.allows(solution)) == 1
-  }
+pub proof fn has_one_result(inquiry: Inquiry, solution: Solution) {
+  claim any clue: Clue { clue.inquiry == inquiry and clue.allows(solution) }
+  claim Clue.all.count(clue => clue.inquiry == inquiry and clue.allows(solution)) == 1
 }
 
 pub spec fn tells_apart(inquiry: Inquiry, one: Solution, other: Solution) -> Bool {

@@ -18,14 +18,22 @@ pub fn worst_case(inquiry: Inquiry, standing: [Solution]) -> Size {
 
 // How many solutions the inquiry would leave on average, if all were equally likely. It's
 // multiplied by their number, to keep it whole.
-fn average_case(inquiry: Inquiry, standing: [Solution]) -> Int {
-  inquiry.results().sum(clue => Int(survivors(clue, standing)).pow(2))
+fn average_case(inquiry: Inquiry, standing: [Solution]) -> i128 {
+  shares = inquiry.results().map(clue => survivors(clue, standing))
+  shares.sum(share => i128(share) * share)
 }
 
 // The reader chooses the result and is working against her, so she plans for the worst one. Between
 // inquiries whose worst is the same, she takes the one that's better on average.
 pub fn best_inquiry(standing: [Solution]) -> Inquiry {
+  claim never panics
+  claim terminates
   claim every other: Inquiry { worst_case(result, standing) <= worst_case(other, standing) }
+  claim every other: Inquiry {
+    if worst_case(other, standing) == worst_case(result, standing) {
+      average_case(result, standing) <= average_case(other, standing)
+    }
+  }
 
   best =
     Inquiry.all.min_by(inquiry => (worst_case(inquiry, standing), average_case(inquiry, standing)))

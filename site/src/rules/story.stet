@@ -1,7 +1,9 @@
 // A mystery as far as it has been written: a clue for each chapter, and the solutions that are
 // left.
-import ./clues { Clue, Inquiry, all_allow, is_exactly_left, left_by, narrowed, survivors }
-import ./detective { best_inquiry, makes_progress }
+import ./clues {
+  Clue, Inquiry, all_allow, has_one_result, is_exactly_left, left_by, narrowed, survivors,
+}
+import ./detective { best_inquiry, makes_progress, worst_case }
 import ./solutions { Solution }
 
 pub type Story { pub readonly clues: List<Clue>, pub readonly standing: List<Solution> }
@@ -41,10 +43,27 @@ pub fn Story.offers(self) -> List<Offer> {
   claim every offer in result { offer.count >= 1 }
   claim every offer in result { offer.count == survivors(offer.clue, @standing) }
 
+  // No other inquiry would have divided the solutions better.
+  claim every offer in result {
+    every other: Inquiry {
+      worst_case(offer.clue.inquiry, @standing) <= worst_case(other, @standing)
+    }
+  }
+
   if @is_closed() { return [] }
   inquiry = @next_inquiry()
   offered = Clue.all.filter(clue => clue.inquiry == inquiry and survivors(clue, @standing) > 0)
   offered.map(clue => Offer { clue, count: survivors(clue, @standing) })
+}
+
+// The reader is never stuck, and can steer towards any solution that's still standing.
+pub proof fn can_steer(story: Story, solution: Solution) {
+  require not story.is_closed() and story.standing.has(solution)
+  claim any clue: Clue {
+    clue.allows(solution) and if story.is_offered(clue) returns is_offered { is_offered }
+  }
+
+  has_one_result(story.next_inquiry(), solution)
 }
 
 // Writes the next chapter. Returns false, and changes nothing, if the clue isn't on offer.
