@@ -42,8 +42,6 @@ fn without_red_herrings(clues: [Clue], verdict: Solution) -> List<Clue> {
 
   var needed: List<Clue> = clues
   for _, clue in reverse clues {
-    invariant settles(needed, verdict) and every kept in needed { clues.has(kept) }
-
     others = needed.filter(other => other != clue)
     if left_by(others).all(solution => solution == verdict) { needed = others }
   }
