@@ -17,7 +17,7 @@
   --chalk: #eef0e4;
   --faint-chalk: #b4c3ba;
 
-  --spread-height: clamp(32rem, 100dvh - 4.7rem, 50rem);
+  --spread-height: clamp(32rem, min(100dvh - 4.7rem, 60vw), 50rem);
 }
 
 /* Beside the board, the whole spread is scaled so that a chapter fits the window. */

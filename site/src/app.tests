@@ -198,3 +198,28 @@ test "the count matches the marks after any pressing of buttons" {
     expect marks >= 1 and tab.texts(css(".count")) == ["{marks}"]
   }
 }
+
+test "a mark is drawn in its guest's row and its method's column, in its motive's suit" {
+  tab = open_tab("/")
+  expect tab.attribute(css(".heading", text: "Canon Teal"), "transform") == "translate(52 271)"
+  expect tab.attribute(css(".heading", text: "Fishing rod"), "transform") == "translate(473 26)"
+
+  // Money is the upper right of its square.
+  mark = "[data-solution='teal fishing_rod money']"
+  expect tab.attribute(css(mark), "transform") == "translate(489 256)"
+  expect tab.count(css("{mark} .suit-money")) == 1
+}
+
+test "the red string rings the last solution, and the picture follows the clues" {
+  tab = write(["icy_water", "empty_corridor", "no_grudges", "missing_tonic", "ash"])
+  expect tab.count(css(".turned")) == 0 and tab.count(css(".red-string")) == 0
+  tab.click("Turn the page")
+  supply(tab, ["turned_portrait", "barking_dog"])
+  expect tab.count(css(".turned")) == 1 and tab.count(css(".admiral")) == 0
+
+  ring = css(".red-string circle:not(.pin)")
+  (x, y) = (tab.attribute(ring, "cx") else "", tab.attribute(ring, "cy") else "")
+  expect tab.attribute(css("[data-solution='snipe ice_key fear']"), "transform")
+    == "translate({x} {y})"
+  expect tab.texts(css(".legend .out")) == ["Love", "Money", "Revenge"]
+}

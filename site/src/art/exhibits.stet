@@ -37,6 +37,7 @@ table place(clue: Clue) -> (Int, Int)? {
 }
 
 view Boots(color: Literal, is_wet: Bool) {
+  <path d="M-62 1h50l3 7h-56z" fill="#c9ced1"/>
   <path d="M-58-20h11v14q11 2 11 10h-22zM-40-18h11v14q14 2 14 10h-25z" fill={color}/>
   if is_wet {
     <path d="M-64-16l-4-4M-65-7h-6M-23-16l4-5" stroke="#d9f3fb" stroke-width="2.4"/>

@@ -92,7 +92,7 @@ view Painting(is_covered: Bool, is_turned: Bool) {
     <path d="M12 0 27-12 42 0"/>
     <path d="M0 0h54v68H0z" fill="#d3a845"/>
     if is_covered {
-      <path class="dust-sheet" d="M-3-2h60l3 66-12-5-10 7-13-8-12 5-17-6z" fill="#ded8c6"/>
+      <path d="M-3-2h60l3 66-12-5-10 7-13-8-12 5-17-6z" fill="#ded8c6"/>
       <path d="M12 4 9 48M27 6v42M43 4l4 46" stroke="#b5ae99"/>
     } else if is_turned {
       <path class="turned" d="M4 4h46v60H4z" fill="#b08d5e"/>

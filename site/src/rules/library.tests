@@ -44,3 +44,16 @@ test "a book has a turning point only if it ends early" {
 
 expect numbered(0) is none and numbered(145) is none
 expect numbered(1)?.number == 1 and numbered(144)?.number == 144
+
+// The chance of reaching the last chapter by always taking a largest offer, with ties left to luck.
+fn greedy_chance(story: Story) -> F64 {
+  offers = story.offers()
+  largest = offers.map(offer => offer.count).max() else {
+    return if story.clues.size == last_chapter { 1.0 } else { 0.0 }
+  }
+
+  tied = offers.filter(offer => offer.count == largest)
+  tied.sum(offer => greedy_chance(Story.replay(story.clues + [offer.clue]))) / F64(tied.size)
+}
+
+test "always taking the largest number usually falls short" { expect greedy_chance(Story()) < 0.3 }
