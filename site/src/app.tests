@@ -223,3 +223,12 @@ test "the red string rings the last solution, and the picture follows the clues"
     == "translate({x} {y})"
   expect tab.texts(css(".legend .out")) == ["Love", "Money", "Revenge"]
 }
+
+test "an offer's miniature has its dots where the board has its marks" {
+  tab = write(["salt_water", "wet_brogues"])
+  tab.click("Turn the page")
+
+  // The Canon's slip leaves one solution: the third guest, the fourth method, and the lower left.
+  dot = css("[data-clue=teal_slips] .dot.suit-revenge")
+  expect tab.attribute(dot, "x") == "31" and tab.attribute(dot, "y") == "25"
+}

@@ -22,6 +22,12 @@ pub fn lead_in(previous: Clue?, clue: Clue, culprit: Guest) -> Text? {
   none
 }
 
+expect lead_in(none, :ash, :coot) == "Consider the evidence."
+expect lead_in(:ash, :dry_boots, :coot) is none
+expect lead_in(:ash, :no_romance, :coot) == "Now for the guests."
+expect lead_in(:no_romance, :no_grudges, :coot) is none
+expect lead_in(:no_romance, :lantern, :coot) == "I have kept one guest for the end."
+
 // The chapter in which the thief told her something that the verdict shows to be false.
 pub fn reproach(clues: [Clue], verdict: Solution) -> Text? {
   at = try clues.find_where(clue => clue.is_lie(verdict))
