@@ -1,0 +1,53 @@
+// A link holds only a book's number, and a shelf only its verdict, so both depend on the books
+// staying as they were published. lent_books.txt is the record of that. If these tests fail, links
+// that were already lent would open other books, so mend the code and leave the record alone.
+import test_tabs { css, open_tab }
+import ./rules/clues { Clue }
+import ./rules/library { Book, books, ending_in, numbered }
+import ./rules/solutions { Guest, Method, Motive, Solution }
+
+const record: [u8] = embed "lent_books.txt"
+
+pub const lent_books: List<Book> = record.utf8_lossy().lines().map(line => {
+  parse_book(line) else panic("a line of the record can't be read")
+})
+
+// Reads a line such as "7: icy_water love_letter => teal ice_key love".
+fn parse_book(line: Str) -> Book? {
+  (number, some(rest)) = line.cut_text(": ") else return none
+  (clues, some(verdict)) = rest.cut_text(" => ") else return none
+  [culprit, method, motive] = verdict.words().list() else return none
+  var book = Book {
+    number: try number.to_int(),
+    verdict: Solution {
+      culprit: try Guest.from_name(culprit),
+      method: try Method.from_name(method),
+      motive: try Motive.from_name(motive),
+    },
+    clues: [],
+  }
+
+  for name in clues.words() { book.clues.push(try Clue.from_name(name)) }
+  book
+}
+
+test "each number and each verdict still leads to the book that was published" {
+  expect lent_books.size == 144 and books.size == 144
+  for lent in lent_books {
+    expect numbered(lent.number) == lent
+    expect ending_in(lent.verdict) == lent
+  }
+}
+
+test "a shelf that was saved earlier still links to the same books" with test_tabs {
+  tab = open_tab("/")
+  tab.store(
+    :local,
+    "shelf",
+    `{"verdicts":[{"culprit":"heron","method":"aquarium","motive":"love"}]}`,
+  )
+  tab.click("Your shelf")
+  expect tab.attribute(css(".spine"), "href") == "?book=64"
+  tab.click(css(".spine"))
+  expect tab.texts(css("cite")) == ["The Case of the Missing Sardines"]
+}
