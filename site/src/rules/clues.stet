@@ -1,5 +1,5 @@
 // What the detective can look into, what she can find, and which solutions each finding allows.
-import ./solutions { Guest, Solution, all_solutions }
+import ./solutions { Guest, Method, Motive, Solution, all_solutions }
 
 // When two inquiries are equally good, the detective makes the one that comes first here.
 pub table Inquiry | witness: Guest? {
@@ -128,8 +128,27 @@ pub proof fn can_be_told_apart(one: Solution, other: Solution) {
   claim any inquiry: Inquiry { tells_apart(inquiry, one, other) }
 }
 
+// The innocent always tell the truth. So a lie is something that an innocent witness can say, but
+// wouldn't have said of this method and motive, whoever else had been the thief.
+pub spec fn is_false_witness(clue: Clue, solution: Solution) -> Bool {
+  witness = clue.inquiry.witness else return false
+  can_be_honest = any method: Method {
+    any motive: Motive { is_said_in_innocence(clue, witness, method, motive) }
+  }
+
+  can_be_honest and not is_said_in_innocence(clue, witness, solution.method, solution.motive)
+}
+
+spec fn is_said_in_innocence(clue: Clue, witness: Guest, method: Method, motive: Motive) -> Bool {
+  any culprit: Guest {
+    culprit != witness and clue.allows(Solution { culprit, method, motive })
+  }
+}
+
 // Whether the clue is a guest's unsupported word, and is false of this solution.
 pub fn Clue.is_lie(self, solution: Solution) -> Bool {
+  claim if @allows(solution) { result == is_false_witness(self, solution) }
+
   // Only the thief ever lies.
   claim if result and @allows(solution) { @inquiry.witness == solution.culprit }
 

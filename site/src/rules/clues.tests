@@ -34,3 +34,18 @@ test "the Colonel's lantern is a lie only if he worked indoors" {
   expect Clue.lantern.is_lie(Solution { culprit: :coot, method: :ice_key, motive: :love })
   expect not Clue.lantern.is_lie(Solution { culprit: :coot, method: :otter, motive: :love })
 }
+
+test "a frightened Doctor tells the truth about her tonic, even as the thief" {
+  expect not Clue.missing_tonic.is_lie(Solution {
+    culprit: :bittern,
+    method: :otter,
+    motive: :fear,
+  })
+
+  expect Clue.missing_tonic.is_lie(Solution { culprit: :bittern, method: :otter, motive: :money })
+}
+
+test "a thief's slip is a confession, and not a lie" {
+  expect not Clue.teal_slips.is_lie(Solution { culprit: :teal, method: :otter, motive: :revenge })
+  expect Clue.dark_prayer.is_lie(Solution { culprit: :teal, method: :otter, motive: :fear })
+}

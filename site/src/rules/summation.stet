@@ -1,5 +1,5 @@
 // The detective's closing argument: which clues she cites, in what order, and what each rules out.
-import ./clues { Clue, all_allow, left_by }
+import ./clues { Clue, all_allow, is_false_witness, left_by }
 import ./solutions { Solution }
 import ./story { Story }
 
@@ -26,6 +26,22 @@ pub fn sum_up(story: Story) -> Summation? {
   needed = without_red_herrings(story.clues, verdict)
   cited = needed.sorted_by(clue => suspense(clue, verdict))
   Summation { verdict, cited, red_herrings: story.clues.filter(clue => not needed.has(clue)) }
+}
+
+// The chapter in which the thief told her something that the verdict shows to be false.
+pub fn chapter_of_lie(clues: [Clue], verdict: Solution) -> Int? {
+  spec fits = all_allow(clues, verdict)
+  claim if fits {
+    (result is not none) == any clue in clues { is_false_witness(clue, verdict) }
+  }
+
+  claim if fits and result is some(chapter) {
+    1 <= chapter <= clues.size
+      and is_false_witness(clues[chapter - 1], verdict)
+      and clues[chapter - 1].inquiry.witness == verdict.culprit
+  }
+
+  1 + try clues.find_where(clue => clue.is_lie(verdict))
 }
 
 spec fn settles(clues: [Clue], verdict: Solution) -> Bool {

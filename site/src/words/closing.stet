@@ -1,6 +1,7 @@
 // The words that join the summation together. None of them states a fact about the crime.
 import ../rules/clues { Clue }
 import ../rules/solutions { Guest, Solution }
+import ../rules/summation { chapter_of_lie }
 import ./findings { finding }
 import ./phrases { chapter_name }
 
@@ -28,11 +29,11 @@ expect lead_in(:ash, :no_romance, :coot) == "Now for the guests."
 expect lead_in(:no_romance, :no_grudges, :coot) is none
 expect lead_in(:no_romance, :lantern, :coot) == "I have kept one guest for the end."
 
-// The chapter in which the thief told her something that the verdict shows to be false.
+// What she adds if the thief lied to her.
 pub fn reproach(clues: [Clue], verdict: Solution) -> Text? {
-  at = try clues.find_where(clue => clue.is_lie(verdict))
+  chapter = try chapter_of_lie(clues, verdict)
   pronoun = if verdict.culprit.is_lady() { "she" } else { "he" }
-  "What is more, {pronoun} lied to me in {chapter_name(at + 1)}."
+  "What is more, {pronoun} lied to me in {chapter_name(chapter)}."
 }
 
 pub table last_word(culprit: Guest) -> Str {
