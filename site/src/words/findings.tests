@@ -1,5 +1,6 @@
 import ../rules/clues { left_by }
 import ../rules/tally { in_play }
+import ./cast
 
 test "no two clues are worded alike" {
   expect Set.of(Clue.all.map(clue => finding(clue).fact)).size == Clue.all.size
@@ -14,4 +15,57 @@ test "a clue calls its witness innocent, or the thief, just when it proves that"
     == not suspects.has(witness)
   expect (meaning.starts_with("he is the thief") or meaning.starts_with("she is the thief"))
     == (suspects == [witness])
+}
+
+// The summation quotes these, and a guest can be accused of lying in one. Before you change a row,
+// read it against the clue's meaning, and against `Clue.is_lie`.
+table approved_fact(clue: Clue) -> Str {
+  :icy_water        => "The water was ice-cold."
+  :salt_water       => "The water tasted of salt."
+  :muddy_water      => "The water tasted of mud."
+  :no_romance       => "Lady Heron swore that nobody was in love."
+  :love_letter      => "Lady Heron had an alibi, and a love letter."
+  :heron_slips      => "Lady Heron let something slip."
+  :lantern          => "Colonel Coot said he had seen a lantern outside."
+  :empty_grounds    => "Colonel Coot had an alibi, and saw nobody outside."
+  :dark_prayer      => "Canon Teal said he had overheard a curse."
+  :no_grudges       => "Canon Teal had an alibi, and knew of no grudge."
+  :teal_slips       => "Canon Teal let something slip."
+  :missing_tonic    => "Dr. Bittern said her nerve tonic had been taken."
+  :steady_pulses    => "Dr. Bittern had an alibi, and found nobody nervous."
+  :silent_night     => "Lola Plover said that no hinge had creaked."
+  :creaking_hinge   => "Lola Plover had an alibi, and heard a hinge."
+  :plover_slips     => "Lola Plover let something slip."
+  :full_larder      => "Freddie Snipe said the sardines were all there."
+  :missing_sardines => "Freddie Snipe had an alibi, and no sardines."
+  :ash              => "There was ash on the carpet."
+  :clean_carpet     => "There was no ash on the carpet."
+  :dry_boots        => "Every boot in the house was dry."
+  :wet_galoshes     => "A lady’s galoshes were wet through."
+  :wet_brogues      => "A gentleman’s brogues were wet through."
+  :asking_price     => "The blotter showed an asking price."
+  :blank_blotter    => "The blotter was blank."
+  :turned_portrait  => "The portrait had been turned to the wall."
+  :staring_portrait => "The portrait had not been touched."
+  :barking_dog      => "The dog had barked his head off."
+  :silent_dog       => "The dog had done nothing in the night-time."
+  :empty_corridor   => "The butler had seen nobody."
+  :glint_of_glass   => "The butler had seen somebody in glasses."
+  :bare_face        => "The butler had seen somebody without glasses."
+}
+
+test "each clue states the fact that was approved for it" {
+  clue = each(Clue.all)
+  expect finding(clue).fact == approved_fact(clue)
+}
+
+test "a witness has an alibi just when cleared, and only an unsupported word can be a lie" {
+  clue = each(Clue.all)
+  witness = clue.inquiry.witness else return
+  fact = finding(clue).fact
+  left = left_by([clue])
+  expect fact.starts_with(cast.name(witness))
+  expect fact.contains(" had an alibi") == left.all(it => it.culprit != witness)
+  expect fact.contains(" let something slip") == left.all(it => it.culprit == witness)
+  expect (fact.contains(" said ") or fact.contains(" swore ")) == left.any(it => clue.is_lie(it))
 }
