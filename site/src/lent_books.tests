@@ -5,6 +5,7 @@ import test_tabs { css, open_tab }
 import ./rules/clues { Clue }
 import ./rules/library { Book, books, ending_in, numbered }
 import ./rules/solutions { Guest, Method, Motive, Solution }
+import ./script { expect_summation }
 
 const record: [u8] = embed "lent_books.txt"
 
@@ -50,4 +51,14 @@ test "a shelf that was saved earlier still links to the same books" with test_ta
   expect tab.attribute(css(".spine"), "href") == "?book=64"
   tab.click(css(".spine"))
   expect tab.texts(css("cite")) == ["The Case of the Missing Sardines"]
+}
+
+test "every link opens its own book, whose summation is as the script has it" with test_tabs {
+  set_time_limit(5m)
+  tab = open_tab("/")
+  for book in lent_books {
+    tab.visit("/?book={book.number}")
+    tab.click("Summation")
+    expect_summation(tab, book, "Now you supply the clues")
+  }
 }
