@@ -1,13 +1,22 @@
-// Plays all 144 books through the page. It's in a file of its own because it takes a minute.
-import test_tabs { css, open_tab }
-import ./helpers { offer }
-import ./rules/library { books }
+// Plays all 144 books through the page, by trying each offer in turn and then rewriting it. It's in
+// a file of its own because it takes a minute.
+//
+// Each solution ends just one published book. So the books that begin with the clues so far say
+// what has to be standing and on offer, without any help from the code that the page uses.
+import test_tabs { BrowserTab, css }
+import ./helpers { offer, write }
+import ./lent_books { lent_books }
+import ./rules/clues { Clue, Inquiry }
+import ./rules/library { Book }
+import ./script { chapter_names, expect_marks, expect_summation, fitting, note }
+import ./words/findings { finding }
+import ./words/inquiries { opening }
 
 with test_tabs
 
 test "in every book, each count is as offered, and the summation quotes only what was shown" {
-  set_time_limit(5m)
-  tab = open_tab("/")
+  set_time_limit(10m)
+  tab = write([])
   tab.click("The facts")
   var facts = ""
   for section in ["The guests", "The methods", "The motives"] {
@@ -16,20 +25,108 @@ test "in every book, each count is as offered, and the summation quotes only wha
   }
 
   tab.click("Close")
-  for book in books {
-    tab.store(:local, "draft", `{"page":1}`)
-    var shown = copy facts
-    for at, clue in book.clues {
-      promised = tab.texts(css("[data-clue={clue.name}] .left b"))
-      tab.click(offer(clue.name))
-      expect tab.texts(css(".count")) == promised
-      expect ["{tab.count(css(".mark.standing"))}"] == promised
-      shown.add(tab.texts(css(".note")).join(" "))
-      tab.click(if at + 1 < book.clues.size { "Turn the page" } else { "Gather the guests" })
+  expect finish_every_book(tab, [], facts) == 144
+}
+
+// Starts at the unwritten chapter that follows these clues, and comes back to it. `shown` is what
+// the reader has been told so far. Returns the number of books that it finished.
+fn finish_every_book(tab: BrowserTab, earlier: [Clue], shown: Str) -> Int {
+  choices = Clue.all.filter(clue => not beginning_with(earlier + [clue]).is_empty())
+  expect_marks(tab, beginning_with(earlier).map(book => book.verdict))
+  expect_offers(tab, earlier, choices)
+  expect_notebook(tab, earlier, choices[0].inquiry)
+
+  var finished = 0
+  for clue in choices {
+    clues = earlier + [clue]
+    tab.click(offer(clue.name))
+    expect_outcome(tab, clues)
+    shown_by_now = shown + tab.texts(css(".note")).join(" ")
+    if beginning_with(clues) is [book] {
+      tab.click("Gather the guests")
+      expect_ending(tab, book, shown_by_now)
+      finished += 1
+    } else {
+      tab.click("Turn the page")
+      finished += finish_every_book(tab, clues, shown_by_now)
     }
 
-    expect tab.count(css(".leaf .chapter")) == book.clues.size
-    expect tab.count(css(".quoted")) > book.clues.size
-    for sentence in tab.texts(css(".quoted")) { expect shown.contains(sentence) }
+    tab.click(chapter_names[clues.size])
+    tab.click("Rewrite from here")
+  }
+
+  finished
+}
+
+fn beginning_with(clues: [Clue]) -> List<Book> {
+  lent_books.filter(book => book.clues.starts_with(clues))
+}
+
+fn longest(clues: [Clue]) -> Int {
+  beginning_with(clues).map(book => book.clues.size).max() else panic("a book begins that way")
+}
+
+fn expect_offers(tab: BrowserTab, earlier: [Clue], choices: [Clue]) {
+  expect tab.texts(css("#page-title")) == [opening(choices[0].inquiry).title]
+  expect tab.count(css(".offer")) == choices.size
+
+  tab.click("Ask your editor")
+  for clue in choices {
+    left = beginning_with(earlier + [clue])
+    suspects = Set.of(left.map(book => book.verdict.culprit)).size.with_noun("suspect", "suspects")
+    end = longest(earlier + [clue])
+    hint = if end == 8 { "This can last until" } else { "This will be over by" }
+    words = "{finding(clue).fact} {finding(clue).meaning} {hint} {chapter_names[end]}."
+    expect tab.texts(offer(clue.name)) == ["{words} {left.size} left {suspects}"]
+    expect tab.count(css("[data-clue={clue.name}] .dot")) == left.size
+  }
+}
+
+// The notebook has every inquiry's shares, and begins with hers, whose largest is the smallest.
+fn expect_notebook(tab: BrowserTab, earlier: [Clue], chosen: Inquiry) {
+  tab.click("Why this inquiry?")
+  expect tab.attribute(css("li.chosen:first-child"), "data-inquiry") == chosen.name
+  for inquiry in Inquiry.all {
+    sizes = shares(inquiry, earlier)
+    expect tab.texts(css("[data-inquiry={inquiry.name}] .share")) == sizes.map(size => "{size}")
+    expect sizes[0] >= shares(chosen, earlier)[0]
+  }
+
+  tab.click("Close")
+}
+
+// How the inquiry divides the solutions, from the largest share to the smallest.
+fn shares(inquiry: Inquiry, earlier: [Clue]) -> List<Int> {
+  standing = fitting(earlier)
+  results = Clue.all.filter(clue => clue.inquiry == inquiry)
+  sizes = results.map(clue => Int(standing.count(solution => clue.allows(solution))))
+  sizes.filter(size => size > 0).sorted().reversed()
+}
+
+fn expect_outcome(tab: BrowserTab, clues: [Clue]) {
+  (earlier, clue) = (clues[..clues.size - 1], clues[clues.size - 1])
+  left = beginning_with(clues)
+  expect_marks(tab, left.map(book => book.verdict))
+  expect tab.count(css(".mark.struck")) == beginning_with(earlier).size - left.size
+  expect tab.texts(css(".note")) == [note(earlier, clue)]
+  expect tab.texts(css("nav b"))
+    == List.filled_by(clues.size + 1, chapter => "{beginning_with(clues[..chapter]).size}")
+}
+
+fn expect_ending(tab: BrowserTab, book: Book, shown: Str) {
+  expect_summation(tab, book, tab.texts(css(".letter, .page-foot")).join(" "))
+  expect tab.count(css(".leaf .chapter")) == book.clues.size
+  expect tab.count(css(".quoted")) > book.clues.size
+  for sentence in tab.texts(css(".quoted")) { expect shown.contains(sentence) }
+
+  // The editor blames the first clue after which no book has eight chapters.
+  var kept = book.clues.size
+  while longest(book.clues[..kept]) < 8 { kept -= 1 }
+  expect tab.texts(css(".page-foot .primary"))
+    == [if kept == 8 { "Write another" } else { "Rewrite from {chapter_names[kept + 1]}" }]
+
+  for at, left in tab.texts(css(".argument .left b")) {
+    tab.hover(css(".argument li:nth-child({at + 1})"))
+    expect tab.texts(css(".count")) == [left]
   }
 }
