@@ -1,5 +1,5 @@
-import test_tabs { css }
-import ../helpers { expect_standing, finish, is_standing, long_book, short_book }
+import test_tabs { css, open_tab }
+import ../helpers { expect_standing, finish, is_standing, long_book, short_book, supply }
 
 with test_tabs
 
@@ -43,4 +43,30 @@ test "the board follows the argument" {
   tab.hover(css("h1"))
   expect_standing(tab, 1)
   expect is_standing(tab, "plover fishing_rod fear") and tab.count(css(".red-string")) == 1
+}
+
+test "the board stops following the argument when another tab turns the page" {
+  tab = finish(long_book)
+  other = open_tab("/")
+  tab.hover(css(".argument li:nth-child(2)"))
+  expect_standing(tab, 16)
+  other.click("Prologue")
+  tab.hover(css("h1"))
+  other.click("Summation")
+  expect_standing(tab, 1)
+}
+
+test "the board doesn't follow the argument of a book that another tab has replaced" {
+  tab = finish(long_book)
+  other = open_tab("/")
+  tab.hover(css(".argument li:nth-child(2)"))
+  expect_standing(tab, 16)
+
+  other.click("Write another")
+  tab.hover(css("h1"))
+  supply(other, short_book)
+  other.click("Gather the guests")
+  expect tab.texts(css("#page-title")) == ["The Case of the Late Quotation"]
+  expect_standing(tab, 1)
+  expect is_standing(tab, "teal diving_suit revenge")
 }

@@ -38,6 +38,13 @@ pub view Spread(story: Story, page_number: Int, is_own: Bool, on.turn: Int) {
 
   live argument = if @page == :summation { @followed } else { none }
 
+  // Nor does a step of the summation, and the board mustn't go on following another book's.
+  task stop_following {
+    restart on story.clues, page_number
+
+    @followed = none
+  }
+
   fn turn_to(number: Int) {
     @considered = none
     @followed = none
