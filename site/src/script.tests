@@ -56,12 +56,18 @@ fn script(book: Book) -> Text {
     "“I shall tell you nothing that you do not already know.”",
   ]
 
-  if herrings.size == 1 { lines.push("“First, a red herring. It fits, but I can do without it.”") }
+  if herrings.size == 1 {
+    lines.push("“First, a red herring. It fits, but I can do without it.”")
+  }
+
   if herrings.size > 1 {
     lines.push("“First, the red herrings. They fit, but I can do without them.”")
   }
 
-  for clue in herrings { lines.push("Ch. {chapter_of(clue, book)} {finding(clue).fact}") }
+  for clue in herrings {
+    lines.push("Ch. {chapter_of(clue, book)} {finding(clue).fact}")
+  }
+
   for at, clue in cited {
     words = step(cited[..at], clue, book.verdict.culprit)
     lines.push("Ch. {chapter_of(clue, book)} “{words}” {fitting(cited[..=at]).size} left")
@@ -121,7 +127,10 @@ pub fn note(earlier: [Clue], clue: Clue) -> Text {
 fn listed(items: [Text]) -> Text {
   var text = ""
   for at, item in items {
-    if at > 0 { text.add(if at + 1 == items.size { " and " } else { ", " }) }
+    if at > 0 {
+      text.add(if at + 1 == items.size { " and " } else { ", " })
+    }
+
     text.add(item)
   }
 
@@ -151,7 +160,10 @@ fn is_untrue(clue: Clue, verdict: Solution) -> Bool {
   if fact.contains("overheard a curse") { return motive != :revenge }
   if fact.contains("nerve tonic had been taken") { return motive != :fear }
   if fact.contains("a lantern outside") { return method is :ice_double | :ice_key | :aquarium }
-  if fact.contains("no hinge had creaked") { return method is :ice_key | :diving_suit | :fishing_rod }
+  if fact.contains("no hinge had creaked") {
+    return method is :ice_key | :diving_suit | :fishing_rod
+  }
+
   if fact.contains("sardines were all there") { return method is :aquarium | :fishing_rod | :otter }
   false
 }

@@ -18,3 +18,13 @@ test "she prefers three ways to two when the worst result is the same" {
   expect worst_case(:heron, standing) == 2 and average_case(:heron, standing) == 8
   expect average_case(best_inquiry(standing), standing) == 6
 }
+
+test "when both measures tie, she takes the inquiry that comes first" {
+  // The Canon, the Doctor and the portrait would each tell these two apart.
+  standing = [
+    Solution { culprit: :snipe, method: :ice_key, motive: :revenge },
+    Solution { culprit: :snipe, method: :ice_key, motive: :fear },
+  ]
+  expect Inquiry.all.filter(it => worst_case(it, standing) == 1) == [:teal, :bittern, :portrait]
+  expect best_inquiry(standing) == :teal
+}

@@ -3,7 +3,7 @@
 import ./clues {
   Clue, Inquiry, all_allow, has_one_result, is_exactly_left, left_by, narrowed, survivors,
 }
-import ./detective { best_inquiry, makes_progress, worst_case }
+import ./detective { best_inquiry, is_best, makes_progress }
 import ./solutions { Solution }
 
 pub type Story { pub readonly clues: List<Clue>, pub readonly standing: List<Solution> }
@@ -31,7 +31,11 @@ pub fn Story.verdict(self) -> Solution? {
   if @is_closed() { @standing[0] } else { none }
 }
 
-pub fn Story.next_inquiry(self) -> Inquiry { best_inquiry(@standing) }
+pub fn Story.next_inquiry(self) -> Inquiry {
+  claim is_best(result, @standing)
+
+  best_inquiry(@standing)
+}
 
 // An open case offers every result of the detective's inquiry that's still possible.
 pub fn Story.is_offered(self, clue: Clue) -> Bool {
@@ -44,11 +48,7 @@ pub fn Story.offers(self) -> List<Offer> {
   claim every offer in result { offer.count == survivors(offer.clue, @standing) }
 
   // No other inquiry would have divided the solutions better.
-  claim every offer in result {
-    every other: Inquiry {
-      worst_case(offer.clue.inquiry, @standing) <= worst_case(other, @standing)
-    }
-  }
+  claim every offer in result { is_best(offer.clue.inquiry, @standing) }
 
   if @is_closed() { return [] }
   inquiry = @next_inquiry()
