@@ -175,13 +175,21 @@ pub spec fn is_exactly_left(standing: [Solution], clues: [Clue]) -> Bool {
   }
 }
 
+// The solutions that fit the clues, in the board's order.
+pub spec fn fitting(clues: [Clue]) -> [Solution] {
+  latest = clues.last() else return all_solutions
+  fitting(clues[..clues.size - 1]).filter(solution => latest.allows(solution))
+}
+
 // The solutions that these clues leave standing.
 pub fn left_by(clues: [Clue]) -> List<Solution> {
   claim is_exactly_left(result, clues)
+  claim result == fitting(clues)
 
   var standing = all_solutions
   for at, clue in clues {
     invariant is_exactly_left(standing, clues[..at])
+    invariant standing == fitting(clues[..at])
 
     standing = narrowed(standing, clue)
   }
@@ -191,6 +199,7 @@ pub fn left_by(clues: [Clue]) -> List<Solution> {
 
 // Those of the solutions that one more clue leaves standing.
 pub fn narrowed(standing: [Solution], clue: Clue) -> List<Solution> {
+  claim result == standing.filter(solution => clue.allows(solution))
   claim result.size == survivors(clue, standing)
   claim every solution: Solution {
     result.count(other => other == solution)

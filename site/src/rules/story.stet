@@ -1,7 +1,7 @@
 // A mystery as far as it has been written: a clue for each chapter, and the solutions that are
 // left.
 import ./clues {
-  Clue, Inquiry, all_allow, has_one_result, is_exactly_left, left_by, narrowed, survivors,
+  Clue, Inquiry, all_allow, fitting, has_one_result, is_exactly_left, left_by, narrowed, survivors,
 }
 import ./detective { best_inquiry, is_best, makes_progress }
 import ./solutions { Solution }
@@ -9,6 +9,19 @@ import ./solutions { Solution }
 pub type Story { pub readonly clues: List<Clue>, pub readonly standing: List<Solution> }
   claim is_exactly_left(@standing, @clues)
   claim not @standing.is_empty()
+  claim @standing == fitting(@clues)
+  // However a story was come by, every clue in it was on offer in its chapter.
+  claim is_playable(@clues)
+
+// The case is still open, and the clue is a possible result of the best inquiry.
+pub spec fn can_follow(earlier: [Clue], clue: Clue) -> Bool {
+  standing = fitting(earlier)
+  standing.size != 1 and is_best(clue.inquiry, standing) and survivors(clue, standing) > 0
+}
+
+pub spec fn is_playable(clues: [Clue]) -> Bool {
+  every at in 0..clues.size { can_follow(clues[..at], clues[at]) }
+}
 
 // A result that the reader may choose, and how many solutions it would leave.
 pub data Offer { key clue: Clue, count: Size }
@@ -39,6 +52,8 @@ pub fn Story.next_inquiry(self) -> Inquiry {
 
 // An open case offers every result of the detective's inquiry that's still possible.
 pub fn Story.is_offered(self, clue: Clue) -> Bool {
+  claim result == can_follow(@clues, clue)
+
   not @is_closed() and clue.inquiry == @next_inquiry() and survivors(clue, @standing) > 0
 }
 
@@ -86,8 +101,16 @@ pub fn Story.supply(edit self, clue: Clue) -> ignorable Bool {
 
 // The story that these clues tell, up to the first that couldn't have been chosen.
 pub fn Story.replay(clues: [Clue]) -> Story {
+  claim never panics
+  claim terminates
+  claim clues.starts_with(result.clues)
+  claim if result.clues.size < clues.size { not can_follow(result.clues, clues[result.clues.size]) }
+  claim if is_playable(clues) { result.clues == clues }
+
   var story = Story()
-  for clue in clues {
+  for at, clue in clues {
+    invariant story.clues == clues[..at]
+
     if not story.supply(clue) { break }
   }
 
