@@ -58,6 +58,8 @@ pub fn Story.is_offered(self, clue: Clue) -> Bool {
 }
 
 pub fn Story.offers(self) -> List<Offer> {
+  claim never panics
+  claim terminates
   claim every clue: Clue { result.any(offer => offer.clue == clue) == @is_offered(clue) }
   claim every offer in result { offer.count >= 1 }
   claim every offer in result { offer.count == survivors(offer.clue, @standing) }

@@ -7,6 +7,8 @@ import ./story { Story }
 pub data Summation { verdict: Solution, cited: List<Clue>, red_herrings: List<Clue> }
 
 pub fn sum_up(story: Story) -> Summation? {
+  claim never panics
+  claim terminates
   claim (result is not none) == story.is_closed()
 
   // The verdict agrees with every clue.
@@ -21,6 +23,11 @@ pub fn sum_up(story: Story) -> Summation? {
 
   // She needs no new fact, since the clues that she cites leave no other solution.
   claim if result is some(it) { settles(it.cited, it.verdict) }
+
+  // She doesn't argue from a clue that she has set aside.
+  claim if result is some(it) {
+    every clue in it.cited { not it.red_herrings.has(clue) }
+  }
 
   verdict = try story.verdict()
   needed = without_red_herrings(story.clues, verdict)

@@ -26,6 +26,21 @@ pub fn in_play(standing: [Solution]) -> Tally {
 
 // Those that were in play before, and aren't any longer.
 pub fn ruled_out(earlier: [Solution], later: [Solution]) -> Tally {
+  claim every guest: Guest {
+    result.guests.has(guest)
+      == (earlier.any(it => it.culprit == guest) and not later.any(it => it.culprit == guest))
+  }
+
+  claim every method: Method {
+    result.methods.has(method)
+      == (earlier.any(it => it.method == method) and not later.any(it => it.method == method))
+  }
+
+  claim every motive: Motive {
+    result.motives.has(motive)
+      == (earlier.any(it => it.motive == motive) and not later.any(it => it.motive == motive))
+  }
+
   // Nobody is called innocent, and nothing is called impossible, while a solution says otherwise.
   claim every solution in later {
     not result.guests.has(solution.culprit)
