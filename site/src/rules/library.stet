@@ -32,9 +32,16 @@ fn write_endings(story: Story, edit written: List<Book>) {
 claim every solution: Solution { books.count(book => book.verdict == solution) == 1 }
 claim every book in books { book.clues.size <= last_chapter }
 
-pub fn numbered(number: Int) -> Book? { books.first_where(book => book.number == number) }
+pub fn numbered(number: Int) -> Book? {
+  claim (result is none) == not books.any(book => book.number == number)
+  claim if result is some(book) { books.has(book) and book.number == number }
+
+  books.first_where(book => book.number == number)
+}
 
 pub fn ending_in(verdict: Solution) -> Book {
+  claim books.has(result) and result.verdict == verdict
+
   books.first_where(book => book.verdict == verdict) else panic("every solution has a book")
 }
 

@@ -118,3 +118,31 @@ pub fn Story.replay(clues: [Clue]) -> Story {
 
   story
 }
+
+// A solution ends only one story. That's why a shelf can keep a book as just its verdict.
+pub proof fn verdict_tells_the_story(one: Story, other: Story, verdict: Solution) {
+  require one.verdict() == verdict and other.verdict() == verdict
+  claim one.clues == other.clues
+
+  shorter = min(one.clues.size, other.clues.size)
+  run_together(one.clues, other.clues, verdict, shorter)
+  if shorter < one.clues.size { prove can_follow(other.clues, one.clues[shorter]) }
+  if shorter < other.clues.size { prove can_follow(one.clues, other.clues[shorter]) }
+}
+
+// Two stories that fit the same solution agree for as long as both last, since the detective makes
+// the same inquiry in each, and it has only one result.
+proof fn run_together(one: [Clue], other: [Clue], solution: Solution, chapters: Int) {
+  require is_playable(one) and all_allow(one, solution)
+  require is_playable(other) and all_allow(other, solution)
+  require 0 <= chapters <= min(one.size, other.size)
+  claim one[..chapters] == other[..chapters]
+
+  if chapters == 0 { return }
+  at = chapters - 1
+  run_together(one, other, solution, at)
+  prove can_follow(one[..at], one[at]) and can_follow(one[..at], other[at])
+  prove one[at].inquiry == other[at].inquiry
+  has_one_result(one[at].inquiry, solution)
+  prove one[at] == other[at]
+}
