@@ -1,13 +1,21 @@
 // The reader's book in progress, and the page that it's open at. This is what the browser saves.
 import json { Json }
 import ./clues { Clue }
-import ./story { Story }
+import ./story { Story, can_follow, is_playable }
 
 // Page 0 is the prologue, and page n is chapter n. The page after the last clue is the chapter
 // that's being written, or else the summation.
 pub type Page = prologue | written(chapter: Int) | unwritten(chapter: Int) | summation
 
 pub fn page_of(story: Story, number: Int) -> Page {
+  // Whatever number was saved, the page is one that the story has.
+  claim if result is :written(chapter) { chapter == number and 1 <= chapter <= story.clues.size }
+  claim if result is :unwritten(chapter) {
+    chapter == story.clues.size + 1 and not story.is_closed()
+  }
+
+  claim (result == :summation) == (story.is_closed() and number > story.clues.size)
+
   if number <= 0 { return :prologue }
   if number <= story.clues.size { return :written(number) }
   if story.is_closed() { :summation } else { :unwritten(story.clues.size + 1) }
@@ -17,10 +25,22 @@ pub fn page_of(story: Story, number: Int) -> Page {
 pub data Draft { clues: List<Clue> = [], page: Int = 0 }
 pub Draft is Json
 
-pub fn Draft.story(self) -> Story { Story.replay(@clues) }
+pub fn Draft.story(self) -> Story {
+  claim @clues.starts_with(result.clues)
+  claim if is_playable(@clues) { result.clues == @clues }
+
+  Story.replay(@clues)
+}
 
 // Ends the unwritten chapter with this clue, if it's on offer.
 pub fn Draft.choose(edit self, clue: Clue) {
+  spec earlier = (old @story()).clues
+  claim if can_follow(earlier, clue) {
+    @clues == earlier + [clue] and @page == @clues.size and is_playable(@clues)
+  } else {
+    identical(self, old self)
+  }
+
   var story = @story()
   if story.supply(clue) { self = Draft { clues: story.clues, page: story.clues.size } }
 }
@@ -28,6 +48,8 @@ pub fn Draft.choose(edit self, clue: Clue) {
 // Takes back this chapter's clue, and all that came after it.
 pub fn Draft.rewrite_from(edit self, chapter: Int) {
   require chapter >= 1
+  claim (old @clues).starts_with(@clues) and @clues.size == min(chapter - 1, old @clues.size)
+  claim @page == chapter
 
   @clues.truncate(chapter - 1)
   @page = chapter

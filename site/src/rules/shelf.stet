@@ -9,12 +9,17 @@ pub Shelf is Json
 
 pub fn Shelf.add(edit self, verdict: Solution) {
   claim @verdicts.has(verdict) and every earlier in old @verdicts { @verdicts.has(earlier) }
+  claim every kept in @verdicts { kept == verdict or (old @verdicts).has(kept) }
 
   if not @verdicts.has(verdict) { @verdicts.push(verdict) }
 }
 
 // In the order that they were first finished.
 pub fn Shelf.books(self) -> List<Book> {
+  claim every verdict: Solution {
+    result.count(book => book.verdict == verdict) == if @verdicts.has(verdict) { 1 } else { 0 }
+  }
+
   var found = List<Book>()
   for at, verdict in @verdicts {
     if not @verdicts[..at].has(verdict) { found.push(ending_in(verdict)) }
