@@ -26,6 +26,11 @@ test "in every book, each count is as offered, and the summation quotes only wha
 
   tab.click("Close")
   expect finish_every_book(tab, [], facts) == 144
+
+  tab.click("Your shelf")
+  expect tab.has_text(css(".total"), "You have written 144 of the 144 possible books.")
+  expect tab.count(css(".spine.gilt")) == lent_books.count(book => book.clues.size == 8)
+  expect tab.texts(css("figcaption")) == ["Unmasked in the last chapter: 6 of 6"]
 }
 
 // Starts at the unwritten chapter that follows these clues, and comes back to it. `shown` is what
@@ -129,4 +134,7 @@ fn expect_ending(tab: BrowserTab, book: Book, shown: Str) {
     tab.hover(css(".argument li:nth-child({at + 1})"))
     expect tab.texts(css(".count")) == [left]
   }
+
+  tab.click("Lend it to a friend")
+  expect (tab.copied() else "").ends_with("/?book={book.number}")
 }

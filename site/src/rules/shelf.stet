@@ -1,7 +1,7 @@
 // The books that the reader has finished.
 import json { Json }
 import ./library { Book, ending_in }
-import ./solutions { Guest, Solution }
+import ./solutions { Guest, Solution, all_solutions }
 
 // A book is saved as its verdict, which is enough to tell its whole story.
 pub data Shelf { verdicts: List<Solution> = [] }
@@ -40,4 +40,15 @@ test "a trophy needs a book of full length, and a book is counted once" {
   shelf = Shelf { verdicts: [long, short, long] }
   expect shelf.books().map(book => book.verdict) == [long, short]
   expect shelf.trophies() == [:plover]
+}
+
+test "a book wins the trophy of its own thief, and only if it has eight chapters" {
+  for verdict in all_solutions {
+    trophies = Shelf { verdicts: [verdict] }.trophies()
+    if ending_in(verdict).clues.size == 8 {
+      expect trophies == [verdict.culprit]
+    } else {
+      expect trophies == []
+    }
+  }
 }
