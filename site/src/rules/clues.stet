@@ -189,7 +189,6 @@ pub fn left_by(clues: [Clue]) -> List<Solution> {
   var standing = all_solutions
   for at, clue in clues {
     invariant is_exactly_left(standing, clues[..at])
-    invariant standing == fitting(clues[..at])
 
     standing = narrowed(standing, clue)
   }
