@@ -27,32 +27,49 @@ Node 22.15 or later:
 
 ## The rules, and how they're checked
 
-The proofs are about the code in site/src/rules. That the page shows their answers is only tested.
+The proofs are about the code in site/src/rules, and take `Clue.allows` as saying what each clue
+means. That the page shows their answers is only tested. One test plays through every position of the
+game, and reads back the offers, the hints, the notebook, the board and the summation.
 
 **Every offered clue leaves at least one solution standing, and the count is exact.** It's proved
 that the solutions standing are just those that fit every clue so far, each counted once, and that
 there's always at least one. An offer's number is the number that's left if you take it. Every
-result of the inquiry that's still possible is offered, and each rules something out. A test plays
-all 144 books through the page, and compares each offer with the board's number and its marks.
+result of the inquiry that's still possible is offered, and each rules something out.
 
 **The detective picks the inquiry that best divides the solutions.** You choose the result, so "best"
 is taken to mean that its largest share is smallest. Ties go to the inquiry that leaves fewest on
-average, and then to a fixed order. It's proved that none of her 13 inquiries does better on those
-two measures, and that whatever happened, each has exactly one result.
+average, and then to a fixed order. It's proved that she chooses by just those three measures among
+her 13 inquiries, in every chapter of every story, and that whatever happened, each inquiry has
+exactly one result.
 
-**The final explanation agrees with every clue, and relies on no new fact.** It's proved that the
-verdict fits every clue, that she is given all of your clues to mention and no others, and that the
-ones her argument rests on leave no other solution. Nobody is cleared while a solution still blames
-them, and only the thief can have lied. The wording is only tested: in all 144 books, each sentence
-that she quotes was shown in a chapter or is in The facts. The few words that join those sentences
-were checked by reading.
+**The final explanation agrees with every clue, and relies on no new fact.** It's proved that:
 
-These are only tested, though in every position of the game: that no book runs past eight chapters,
-that each guest can be unmasked in the eighth, and that the editor's hints are right. Saving, the
-shelf, links and the drawings are tested on examples.
+- the verdict fits every clue, and the clues that her argument rests on leave no other solution;
+- each of your clues is either cited or set aside as a red herring, and no other clue is;
+- a clue clears just those guests, methods and motives that it takes out of play;
+- a lie is found just when a witness said something that an innocent could say, but wouldn't have
+  said of the verdict's method and motive. That witness is always the thief.
 
-No proof reads English. That a clue's sentence means what its code does was checked by reading, by
-counting each clue's solutions by hand, and by a test of the clues that clear or convict a witness.
+Turning those answers into sentences is only tested. All 144 summations are compared word for word
+with a script, in site/src/script.tests, and each sentence that she quotes has to have been shown in
+a chapter or in The facts.
+
+**A saved or lent book stays the same book.** It's proved that replaying a list of clues keeps them
+all, up to the first that couldn't have been chosen, that choosing adds just that clue to the draft
+or changes nothing, and that a verdict ends only one story. Adding a book to the shelf loses none.
+That each number and each verdict leads to the book that was published is only tested, for all 144,
+against site/src/lent_books.txt. The browser's storage is tested on examples.
+
+These are only tested too, though in every position of the game: that no book runs past eight
+chapters, that each guest can be unmasked in the eighth, that the editor's hints and the trophies are
+right, and that she needs each clue that she cites. The drawings are tested on examples.
+
+**No proof reads English.** A test parses each clue's meaning, with a small glossary of its own, and
+compares it with the clue's code on all 144 solutions. Other tests hold each clue's fact and the
+Inspector's own words to an approved text, and look for key words in the accusation's sentences.
+That the glossary and the approved text are right, and that the latter states nothing new, was
+checked by reading. So was the rest of the prose: the prologue, and each chapter's opening and
+passage.
 
 ## The code
 
@@ -63,11 +80,13 @@ counting each clue's solutions by hand, and by a test of the clues that clear or
 | art/ | The portraits and the rooms, in SVG |
 | views/ | The book, the board and the dialogs |
 | desk.stet | What's saved |
+| lent_books.txt | The 144 books as they were published, for the tests |
 
 The detective always makes the same choice in the same position, so each solution ends exactly one
 book, and rules/library.stet works them all out when the page is built. The clues were tuned so that
 always taking the largest number usually falls short. Changing what a clue allows, or the order of the
-inquiries, changes the books, and so changes what old links lead to.
+inquiries or the clues, changes the books, and so would change what old links lead to. The tests
+refuse that.
 
 The page uses Stet's look, icons, dialog, tabs and toasts. It leaves out these parts:
 
