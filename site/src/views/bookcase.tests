@@ -67,3 +67,17 @@ test "a link to no book says so" {
   expect tab.is_visible("There’s no book with that number, so here is your own.")
   expect_standing(tab, 144)
 }
+
+test "a book that's finished while the storage is full is shelved once there's room" {
+  tab = write(short_book[..2])
+  tab.click("Turn the page")
+  tab.set_storage_full(true)
+  supply(tab, short_book[2..])
+  tab.set_storage_full(false)
+  tab.click("Gather the guests")
+
+  tab.reload()
+  tab.click("Write another")
+  tab.click("Your shelf")
+  expect tab.texts(css(".spine .title")) == ["Late Quotation"]
+}
