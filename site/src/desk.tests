@@ -1,0 +1,62 @@
+import json
+import test_tabs { BrowserTab, css, open_blank_tab }
+import ./rules/shelf { Shelf }
+
+with test_tabs
+
+// What goes wrong with a press. In a crash, the draft is saved and the shelf isn't.
+type Mishap = nothing | storage_is_full | storage_is_full_then_reload | crash
+
+test "whichever saves fail, a finished book is on the saved shelf after the next that works" {
+  set_time_limit(2m)
+
+  // If all goes well, these presses close the case, gather the guests and begin another book.
+  mishaps = [each(Mishap.all), each(Mishap.all), each(Mishap.all), Mishap.nothing]
+  tab = open_blank_tab()
+  tab.store(:local, "draft", `{"clues":["muddy_water","plover_slips"],"page":3}`)
+  tab.store(:local, "shelf", `{"verdicts":[{"culprit":"coot","method":"otter","motive":"love"}]}`)
+  tab.visit("/")
+
+  // The finished books that this visit has shown, and those that there has been room to save.
+  var shown = Set<Text>(), kept = Set.of(saved_books(tab))
+  for mishap in mishaps {
+    earlier_shelf = tab.stored(:local, "shelf")
+    tab.set_storage_full(mishap is :storage_is_full | :storage_is_full_then_reload)
+    go_on(tab)
+    if mishap == :crash { tab.store(:local, "shelf", earlier_shelf, is_heard: false) }
+    if mishap is :crash | :storage_is_full_then_reload {
+      tab.reload()
+      shown = Set<Text>()
+    }
+
+    if finished_book(tab) is some(verdict) { shown.add(verdict) }
+    if mishap == :nothing {
+      for verdict in shown { kept.add(verdict) }
+    }
+
+    saved = saved_books(tab)
+    for verdict in kept { expect saved.has(verdict) }
+  }
+}
+
+// Takes the next step towards the end of a book, or begins another.
+fn go_on(tab: BrowserTab) {
+  if tab.count(css(".offer")) > 0 {
+    tab.click(css(".offer:last-child"))
+  } else if tab.count(css(".letter")) > 0 {
+    tab.click("Write another")
+  } else {
+    tab.click(css(".page-foot .primary"))
+  }
+}
+
+fn finished_book(tab: BrowserTab) -> Text? {
+  if tab.is_disabled("Summation") { return none }
+  tab.attribute(css(".mark.standing"), "data-solution")
+}
+
+fn saved_books(tab: BrowserTab) -> List<Text> {
+  text = tab.stored(:local, "shelf") else return []
+  saved = json.try_decode<Shelf>(text) else panic("the saved shelf can be read")
+  saved.verdicts.map(it => "{it.culprit.name} {it.method.name} {it.motive.name}")
+}
