@@ -13,10 +13,18 @@ pub live shelf = @saved_shelf.value
 
 pub fn turn_to(page: Int) { @saved_draft.change(it => it.page = page) }
 
-// A book goes on the shelf as soon as its case is closed.
-pub fn choose(clue: Clue) {
-  @saved_draft.change(it => it.choose(clue))
-  if @story.verdict() is some(verdict) { @saved_shelf.change(it => it.add(verdict)) }
-}
+pub fn choose(clue: Clue) { @saved_draft.change(it => it.choose(clue)) }
 
 pub fn rewrite_from(chapter: Int) { @saved_draft.change(it => it.rewrite_from(chapter)) }
+
+// A book goes on the shelf as soon as its case is closed. The shelf's save can fail, or be lost in
+// a crash, when the draft's isn't. So this looks again as the page opens, and at every turn of it.
+task shelve {
+  restart on @saved_draft.value
+
+  finished = @story.verdict()
+  is_missing = finished is some(verdict) and not @shelf.verdicts.has(verdict)
+  if is_missing or @saved_shelf.has_failed {
+    @saved_shelf.change(it => if finished is some(verdict) { it.add(verdict) })
+  }
+}
