@@ -1,5 +1,6 @@
 import json
 import test_tabs { BrowserTab, css, open_blank_tab }
+import ./helpers { expect_standing, finish, offer, short_book, write }
 import ./rules/shelf { Shelf }
 
 with test_tabs
@@ -59,4 +60,27 @@ fn saved_books(tab: BrowserTab) -> List<Text> {
   text = tab.stored(:local, "shelf") else return []
   saved = json.try_decode<Shelf>(text) else panic("the saved shelf can be read")
   saved.verdicts.map(it => "{it.culprit.name} {it.method.name} {it.motive.name}")
+}
+
+// A tab that's frozen, or in the back/forward cache, doesn't hear of another tab's saves.
+test "a tab that has been asleep doesn't throw away the book that was written meanwhile" {
+  tab = finish(short_book)
+  newer = `{"clues":["icy_water","empty_corridor","no_grudges"],"page":3}`
+  tab.store(:local, "draft", newer, is_heard: false)
+  tab.click("Write another")
+  expect tab.stored(:local, "draft") == newer
+  expect tab.texts(css("nav b")) == ["144", "48", "24", "15"]
+}
+
+test "a tab that has been asleep doesn't add its clue to another book" {
+  tab = write(["salt_water", "wet_brogues"])
+  tab.click("Turn the page")
+  expect tab.texts(css("[data-clue=no_grudges] .left")) == ["6 left"]
+
+  // The Canon is questioned in this book too, where the same answer would leave 15.
+  newer = `{"clues":["icy_water","empty_corridor"],"page":3}`
+  tab.store(:local, "draft", newer, is_heard: false)
+  tab.click(offer("no_grudges"))
+  expect tab.stored(:local, "draft") == newer
+  expect_standing(tab, 24)
 }
