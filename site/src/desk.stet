@@ -13,9 +13,15 @@ pub live shelf = @saved_shelf.value
 
 pub fn turn_to(page: Int) { @saved_draft.change(it => it.page = page) }
 
-pub fn choose(clue: Clue) { @saved_draft.change(it => it.choose(clue)) }
+pub fn choose(clue: Clue) {
+  shown = copy @story.clues
+  @saved_draft.change(it => it.choose(shown, clue))
+}
 
-pub fn rewrite_from(chapter: Int) { @saved_draft.change(it => it.rewrite_from(chapter)) }
+pub fn rewrite_from(chapter: Int) {
+  shown = copy @story.clues
+  @saved_draft.change(it => it.rewrite_from(shown, chapter))
+}
 
 // A book goes on the shelf as soon as its case is closed. The shelf's save can fail, or be lost in
 // a crash, when the draft's isn't. So this looks again as the page opens, and at every turn of it.

@@ -32,11 +32,13 @@ pub fn Draft.story(self) -> Story {
   Story.replay(@clues)
 }
 
+// A tab that has been asleep may show an older book than the one that's saved. So the two changes
+// below are given the clues that the reader was shown, and leave any other book as it is.
+
 // Ends the unwritten chapter with this clue, if it's on offer.
-pub fn Draft.choose(edit self, clue: Clue) {
-  spec earlier = (old @story()).clues
-  claim if can_follow(earlier, clue) {
-    @clues == earlier + [clue] and @page == @clues.size and is_playable(@clues)
+pub fn Draft.choose(edit self, shown: [Clue], clue: Clue) {
+  claim if (old @story()).clues == shown and can_follow(shown, clue) {
+    @clues == shown + [clue] and @page == @clues.size and is_playable(@clues)
   } else {
     identical(self, old self)
   }
@@ -46,10 +48,15 @@ pub fn Draft.choose(edit self, clue: Clue) {
 }
 
 // Takes back this chapter's clue, and all that came after it.
-pub fn Draft.rewrite_from(edit self, chapter: Int) {
+pub fn Draft.rewrite_from(edit self, shown: [Clue], chapter: Int) {
   require chapter >= 1
-  claim (old @clues).starts_with(@clues) and @clues.size == min(chapter - 1, old @clues.size)
-  claim @page == chapter
+  claim if (old @story()).clues == shown {
+    (old @clues).starts_with(@clues)
+      and @clues.size == min(chapter - 1, old @clues.size)
+      and @page == chapter
+  } else {
+    identical(self, old self)
+  }
 
   @clues.truncate(chapter - 1)
   @page = chapter
@@ -58,14 +65,14 @@ pub fn Draft.rewrite_from(edit self, chapter: Int) {
 test "choosing a clue opens the draft at the chapter that it ends" {
   var draft = Draft { page: 1 }
   expect page_of(draft.story(), draft.page) == :unwritten(1)
-  draft.choose(:salt_water)
+  draft.choose([], :salt_water)
   expect page_of(draft.story(), draft.page) == :written(1)
 
   // A second press finds that the first chapter is over.
-  draft.choose(:salt_water)
+  draft.choose([:salt_water], :salt_water)
   expect draft == Draft { clues: [:salt_water], page: 1 }
 
-  draft.rewrite_from(1)
+  draft.rewrite_from([:salt_water], 1)
   expect draft == Draft { page: 1 }
 }
 
