@@ -44,6 +44,7 @@ pub fn Draft.choose(edit self, shown: [Clue], clue: Clue) {
   }
 
   var story = @story()
+  if story.clues != shown { return }
   if story.supply(clue) { self = Draft { clues: story.clues, page: story.clues.size } }
 }
 
@@ -58,6 +59,7 @@ pub fn Draft.rewrite_from(edit self, shown: [Clue], chapter: Int) {
     identical(self, old self)
   }
 
+  if @story().clues != shown { return }
   @clues.truncate(chapter - 1)
   @page = chapter
 }
