@@ -8,7 +8,8 @@ import ../words/findings { finding }
 import ../words/phrases { chapter_name }
 
 // `reach` is the editor's hint, of how many chapters the book could still have.
-// `on.consider` is true while the pointer or the focus is on the card.
+// `on.consider` gets true when the pointer or the focus comes to the card, and false when either
+// leaves it.
 pub view OfferCard(offer: Offer, standing: [Solution], reach: Int?, on.consider: Bool, on.choose) {
   words = finding(offer.clue)
   left = narrowed(standing, offer.clue)

@@ -27,39 +27,28 @@ pub view Spread(story: Story, page_number: Int, is_own: Bool, on.turn: Int) {
     :prologue | :summation => none
   }
 
-  // A card that's removed never hears the pointer leave, as when another tab turns the page.
-  live preview = if @page is :unwritten(_)
-      and @considered is some(clue)
-      and story.is_offered(clue) {
-    clue
-  } else {
-    none
-  }
-
+  live preview = if @page is :unwritten(_) { @considered } else { none }
   live argument = if @page == :summation { @followed } else { none }
 
-  // Nor does a step of the summation, and the board mustn't go on following another book's.
-  task stop_following {
+  // A card or a step that's removed never hears the pointer leave, whichever tab turned the page.
+  task let_go {
     restart on story.clues, page_number
 
+    @considered = none
     @followed = none
   }
 
   fn turn_to(number: Int) {
-    @considered = none
-    @followed = none
     on.turn(number)
     show_page()
   }
 
   fn choose(clue: Clue) {
-    @considered = none
     desk.choose(clue)
     Window.focus("outcome")
   }
 
   fn rewrite_from(chapter: Int) {
-    @followed = none
     desk.rewrite_from(chapter)
     show_page()
   }
