@@ -104,6 +104,9 @@ test "two tabs write the same book" {
   tab.click(offer("salt_water"))
   expect other.texts(css(".note strong")) == ["The water tasted of salt."]
   expect other.count(css(".mark.standing")) == 48
+
+  // Left where it was, the pointer would be on one of the next chapter's offers.
+  tab.hover(css("h1"))
   other.click("Turn the page")
   expect tab.count(css(".mark.standing")) == 48 and other.count(css(".mark.standing")) == 48
 }
