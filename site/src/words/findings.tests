@@ -1,6 +1,7 @@
 import ../rules/clues { left_by }
 import ../rules/tally { in_play }
 import ./cast
+import ./inquiries { opening }
 
 test "no two clues are worded alike" {
   expect Set.of(Clue.all.map(clue => finding(clue).fact)).size == Clue.all.size
@@ -68,4 +69,22 @@ test "a witness has an alibi just when cleared, and only an unsupported word can
   expect fact.contains(" had an alibi") == left.all(it => it.culprit != witness)
   expect fact.contains(" let something slip") == left.all(it => it.culprit == witness)
   expect (fact.contains(" said ") or fact.contains(" swore ")) == left.any(it => clue.is_lie(it))
+}
+
+// The facts give every guest a sweetheart, a want of money, an injury and a guilty secret. So an
+// innocent, who always tells the truth, may say that one of those wasn't the motive, or had been
+// got over, but not that nobody has one.
+const denials_of_the_facts = [
+  "in love", "had a sweetheart", "short of money", "in debt", "been wronged", "been insulted",
+  "had a secret", "had anything to hide",
+]
+
+test "no witness who may be innocent denies what The facts say of every guest" {
+  clue = each(Clue.all)
+  witness = clue.inquiry.witness else return
+  if in_play(left_by([clue])).guests == [witness] { return }
+
+  // The opening has the question, which a passage may answer with just a no.
+  words = "{opening(clue.inquiry).text} {finding(clue).fact} {finding(clue).passage}"
+  expect denials_of_the_facts.filter(denial => words.contains(denial)) == []
 }
