@@ -156,7 +156,7 @@ fn accusation(book: Book) -> Text {
 fn is_untrue(clue: Clue, verdict: Solution) -> Bool {
   Solution { method, motive, .. } = verdict
   fact = finding(clue).fact
-  if fact.contains("nobody was in love") { return motive == :love }
+  if fact.contains("nobody had stolen for love") { return motive == :love }
   if fact.contains("overheard a curse") { return motive != :revenge }
   if fact.contains("nerve tonic had been taken") { return motive != :fear }
   if fact.contains("a lantern outside") { return method is :ice_double | :ice_key | :aquarium }

@@ -27,7 +27,7 @@ pub fn finding(clue: Clue) -> Finding {
     }
 
     :no_romance => Finding {
-      fact: "Lady Heron swore that nobody was in love.",
+      fact: "Lady Heron swore that nobody had stolen for love.",
       meaning: "If she is innocent, the motive was not love. If she is the thief, it was.",
       passage: "“In this house? Certainly not. I should have read about it.”",
       subject: "Loveless House",

@@ -24,7 +24,7 @@ table approved_fact(clue: Clue) -> Str {
   :icy_water        => "The water was ice-cold."
   :salt_water       => "The water tasted of salt."
   :muddy_water      => "The water tasted of mud."
-  :no_romance       => "Lady Heron swore that nobody was in love."
+  :no_romance       => "Lady Heron swore that nobody had stolen for love."
   :love_letter      => "Lady Heron had an alibi, and a love letter."
   :heron_slips      => "Lady Heron let something slip."
   :lantern          => "Colonel Coot said he had seen a lantern outside."

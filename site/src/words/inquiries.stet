@@ -15,7 +15,7 @@ pub fn opening(inquiry: Inquiry) -> Opening {
     :heron => Opening {
       title: "In Which Lady Heron Receives",
       text: "Lady Heron granted the police four minutes and the hard chair. "
-        + "The Inspector spent them asking whether anybody in the house was in love.",
+        + "The Inspector spent them asking whether anybody in the house had stolen for love.",
       question: "What did Lady Heron say?",
     }
     :coot => Opening {
