@@ -9,6 +9,8 @@ pub type Page = prologue | written(chapter: Int) | unwritten(chapter: Int) | sum
 
 pub fn page_of(story: Story, number: Int) -> Page {
   // Whatever number was saved, the page is one that the story has.
+  claim (result == :prologue) == (number <= 0)
+  claim if 1 <= number <= story.clues.size { result == :written(number) }
   claim if result is :written(chapter) { chapter == number and 1 <= chapter <= story.clues.size }
   claim if result is :unwritten(chapter) {
     chapter == story.clues.size + 1 and not story.is_closed()
@@ -27,6 +29,10 @@ pub Draft is Json
 
 pub fn Draft.story(self) -> Story {
   claim @clues.starts_with(result.clues)
+  claim if result.clues.size < @clues.size {
+    not can_follow(result.clues, @clues[result.clues.size])
+  }
+
   claim if is_playable(@clues) { result.clues == @clues }
 
   Story.replay(@clues)

@@ -1,6 +1,6 @@
 // The books that the reader has finished.
 import json { Json }
-import ./library { Book, ending_in }
+import ./library { Book, books, ending_in }
 import ./solutions { Guest, Solution, all_solutions }
 
 // A book is saved as its verdict, which is enough to tell its whole story.
@@ -16,6 +16,7 @@ pub fn Shelf.add(edit self, verdict: Solution) {
 
 // In the order that they were first finished.
 pub fn Shelf.books(self) -> List<Book> {
+  claim every book in result { books.has(book) }
   claim every verdict: Solution {
     result.count(book => book.verdict == verdict) == if @verdicts.has(verdict) { 1 } else { 0 }
   }

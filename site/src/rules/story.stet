@@ -61,6 +61,7 @@ pub fn Story.offers(self) -> List<Offer> {
   claim never panics
   claim terminates
   claim every clue: Clue { result.any(offer => offer.clue == clue) == @is_offered(clue) }
+  claim every clue: Clue { result.count(offer => offer.clue == clue) <= 1 }
   claim every offer in result { offer.count >= 1 }
   claim every offer in result { offer.count == survivors(offer.clue, @standing) }
 

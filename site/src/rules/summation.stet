@@ -24,6 +24,11 @@ pub fn sum_up(story: Story) -> Summation? {
   // She needs no new fact, since the clues that she cites leave no other solution.
   claim if result is some(it) { settles(it.cited, it.verdict) }
 
+  // She needs each clue that she cites, so no red herring is passed off as part of her argument.
+  claim if result is some(it) {
+    every clue in it.cited { is_needed(clue, it.cited, it.verdict) }
+  }
+
   // She doesn't argue from a clue that she has set aside.
   claim if result is some(it) {
     every clue in it.cited { not it.red_herrings.has(clue) }
@@ -57,14 +62,23 @@ spec fn settles(clues: [Clue], verdict: Solution) -> Bool {
   }
 }
 
+// Without this clue, the others would leave another solution.
+spec fn is_needed(clue: Clue, clues: [Clue], verdict: Solution) -> Bool {
+  any solution: Solution {
+    solution != verdict and every other in clues { other == clue or other.allows(solution) }
+  }
+}
+
 // Drops each clue that the others can do without, beginning with the latest.
 fn without_red_herrings(clues: [Clue], verdict: Solution) -> List<Clue> {
   proved require settles(clues, verdict)
   claim settles(result, verdict)
-  claim every clue in result { clues.has(clue) }
+  claim every clue in result { clues.has(clue) and is_needed(clue, result, verdict) }
 
   var needed: List<Clue> = clues
-  for _, clue in reverse clues {
+  for at, clue in reverse clues {
+    invariant every kept in needed { clues[..at].has(kept) or is_needed(kept, needed, verdict) }
+
     others = needed.filter(other => other != clue)
     if left_by(others).all(solution => solution == verdict) { needed = others }
   }
