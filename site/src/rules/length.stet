@@ -18,9 +18,7 @@ proof fn closed_by_last_chapter(clues: [Clue]) {
   claim clues.size == last_chapter and fitting(clues).size == 1
 
   stays_in_time(clues, last_chapter)
-  prove fitting(clues[..last_chapter]).size == 1
   if clues.size > last_chapter { prove can_follow(clues[..last_chapter], clues[last_chapter]) }
-  prove clues[..last_chapter] == clues
 }
 
 // Every story that goes on from these clues is closed within this many more chapters.
