@@ -75,7 +75,7 @@ pub view UnwrittenChapter(story: Story, on.consider: Clue?, on.choose: Clue) {
 
 // The chapter that ends with the last of these clues.
 pub view WrittenChapter(clues: [Clue], is_own: Bool, on.next, on.rewrite) {
-  clue = clues.last() else return
+  clue = clues.last() else panic("a written chapter has a clue")
   standing = left_by(clues)
   lost = ruled_out(left_by(clues[..clues.size - 1]), standing)
   words = finding(clue)

@@ -13,7 +13,7 @@ import ./parts { PageTitle }
 
 // `on.follow` gets the argument as far as the step that the reader is on, for the board to show.
 pub view Ending(story: Story, on.follow: List<Clue>?) {
-  summation = sum_up(story) else return
+  summation = sum_up(story) else panic("only a closed case is summed up")
   cited = summation.cited
   culprit = summation.verdict.culprit
 
@@ -71,7 +71,7 @@ view RedHerrings(herrings: [Clue], story: Story) {
 
 // The last clue of `argument`, and what it adds to those before it.
 view Step(chapter: Int, argument: [Clue], verdict: Solution) {
-  clue = argument.last() else return
+  clue = argument.last() else panic("a step has a clue")
   earlier = argument[..argument.size - 1]
   left = left_by(argument)
 
