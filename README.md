@@ -25,6 +25,21 @@ Node 22.15 or later:
     stet prove          # proves the claims
     stet release        # writes the site to site/dist
 
+## Questions for the owner
+
+The spec doesn't settle these.
+
+- **Should Rewrite from here be undoable?** One press discards that chapter and all the later ones,
+  without asking. A finished book is still on the shelf, but an unfinished one is gone. A toast could
+  offer Undo.
+- **Is "best divides" the smallest largest share?** That's what is built. Going by the fewest left on
+  average would change her choice in 4 of the 123 positions, and so change what lent links open.
+- **Should the editor's advice fit the mistake?** She always says that the largest number isn't the
+  safest. But in 97 of the 136 short books, the reader went wrong by not taking the largest.
+- **Should the page say when it can't read what's saved?** If one entry on the shelf has been damaged
+  from outside, the whole shelf shows as empty, and the next book replaces it. The old text is kept
+  under the storage key `shelf.unread`. The page could warn, and keep the entries that it can read.
+
 ## The rules, and how they're checked
 
 The proofs are about the code in site/src/rules, and take `Clue.allows` as saying what each clue
@@ -34,7 +49,8 @@ game, and reads back the offers, the hints, the notebook, the board and the summ
 **Every offered clue leaves at least one solution standing, and the count is exact.** It's proved
 that the solutions standing are just those that fit every clue so far, each counted once, and that
 there's always at least one. An offer's number is the number that's left if you take it. Every
-result of the inquiry that's still possible is offered, and each rules something out.
+result of the inquiry that's still possible is offered once, and each rules something out. Whatever
+you choose, the case is closed by the end of Chapter Eight.
 
 **The detective picks the inquiry that best divides the solutions.** You choose the result, so "best"
 is taken to mean that its largest share is smallest. Ties go to the inquiry that leaves fewest on
@@ -46,6 +62,7 @@ exactly one result.
 
 - the verdict fits every clue, and the clues that her argument rests on leave no other solution;
 - each of your clues is either cited or set aside as a red herring, and no other clue is;
+- she needs each clue that she cites;
 - a clue clears just those guests, methods and motives that it takes out of play;
 - a lie is found just when a witness said something that an innocent could say, but wouldn't have
   said of the verdict's method and motive. That witness is always the thief.
@@ -55,21 +72,26 @@ with a script, in site/src/script.tests, and each sentence that she quotes has t
 a chapter or in The facts.
 
 **A saved or lent book stays the same book.** It's proved that replaying a list of clues keeps them
-all, up to the first that couldn't have been chosen, that choosing adds just that clue to the draft
-or changes nothing, and that a verdict ends only one story. Adding a book to the shelf loses none.
-That each number and each verdict leads to the book that was published is only tested, for all 144,
-against site/src/lent_books.txt. The browser's storage is tested on examples.
+all, up to the first that couldn't have been chosen, that choosing adds just that clue to the story,
+and that a verdict ends only one story. Choosing and rewriting change nothing if the saved book isn't
+the one that they're told was on the screen, as in a tab that has been asleep. Adding a book to the
+shelf loses none.
 
-These are only tested too, though in every position of the game: that no book runs past eight
-chapters, that each guest can be unmasked in the eighth, that the editor's hints and the trophies are
-right, and that she needs each clue that she cites. The drawings are tested on examples.
+That each number and each verdict leads to the book that was published is only tested, for all 144,
+against site/src/lent_books.txt. That a finished book reaches the shelf is only tested too, with
+refused saves, reloads and crashes at each of the presses that end one. If the browser refuses every
+save until the tab is closed, the page says so, and the book is lost.
+
+These are only tested, though in every position of the game: that each guest can be unmasked in the
+eighth chapter, and that the editor's hints and the trophies are right. The drawings are tested on
+examples.
 
 **No proof reads English.** A test parses each clue's meaning, with a small glossary of its own, and
 compares it with the clue's code on all 144 solutions. Other tests hold each clue's fact and the
-Inspector's own words to an approved text, and look for key words in the accusation's sentences.
-That the glossary and the approved text are right, and that the latter states nothing new, was
-checked by reading. So was the rest of the prose: the prologue, and each chapter's opening and
-passage.
+Inspector's own words to an approved text, look for key words in the accusation's sentences, and look
+for a few phrases by which an innocent witness would deny The facts. That the glossary and the
+approved text are right, and that the latter states nothing new, was checked by reading. So was the
+rest of the prose: the prologue, and each chapter's opening and passage.
 
 ## The code
 
@@ -93,6 +115,6 @@ The page uses Stet's look, icons, dialog, tabs and toasts. It leaves out these p
 - **tooltips,** since a mark on the board has to be readable by a tap. A caption does that job.
 - **data_table,** since the board is a drawing and the notebook is a bar chart, and neither has
   anything to sort or filter.
-- **undo,** since a book is a list of clues, and rewriting just shortens it.
+- **undo,** since a book is a list of clues, and rewriting just shortens it (see the questions above).
 - **the tabs widget for the chapters,** which are a table of contents. Turning to one moves the focus
   to its title, where the widget would keep it on the tab.
