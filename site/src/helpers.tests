@@ -1,5 +1,5 @@
 // Steps that the page's tests share.
-import test_tabs { BrowserTab, css, open_tab }
+import test_tabs { BrowserTab, css, open_blank_tab, open_tab }
 
 pub fn offer(clue: Str) -> Text { css("[data-clue={clue}]") }
 
@@ -42,4 +42,13 @@ pub fn expect_standing(tab: BrowserTab, count: Int) {
 
 pub fn is_standing(tab: BrowserTab, solution: Str) -> Bool {
   tab.count(css(".mark.standing[data-solution='{solution}']")) == 1
+}
+
+// Opens the page in a browser that has saved these texts.
+pub fn open_saved(draft: Str? = none, shelf: Str? = none) -> BrowserTab {
+  tab = open_blank_tab()
+  tab.store(:local, "draft", draft)
+  tab.store(:local, "shelf", shelf)
+  tab.visit("/")
+  tab
 }
