@@ -1,12 +1,13 @@
 // What the page does with saved text that has been damaged from outside.
 import test_tabs { BrowserTab, css }
-import ./helpers { expect_standing, open_saved, short_book, supply }
+import ./helpers { expect_standing, long_book, open_saved, short_book, supply }
 
 with test_tabs
 
 const part_of_shelf = "Part of your saved shelf couldn’t be read. The rest has been kept."
 const whole_shelf = "Your saved shelf couldn’t be read."
 const part_of_book = "Part of your book in progress couldn’t be read. It’s kept up to that point."
+const whole_book = "Your book in progress couldn’t be read."
 
 const damaged_shelf: Text = `{"verdicts":[`
   + `{"culprit":"plover","method":"fishing_rod","motive":"fear"},`
@@ -61,4 +62,80 @@ test "the shelf's warning is given even if a book is shelved as the page opens" 
   expect warnings(tab) == [whole_shelf]
   expect titles(tab) == ["Late Quotation"]
   expect tab.stored(:local, "shelf.unread") == "not a shelf"
+}
+
+// What can become of one item in a saved list. If the text is cut off, the later ones go too.
+type Harm = unknown_name | null | number | empty_record | first_byte_lost | last_byte_lost | cut_off
+
+// The saved text of a list in which one item has come to harm.
+fn harmed(start: Str, items: [Text], end: Str, at: Int, harm: Harm) -> Text {
+  item = items[at]
+  remains: Text = match harm {
+    :unknown_name => item.replace("_", "-")
+    :null => "null"
+    :number => "7"
+    :empty_record => `{}`
+    :first_byte_lost => item[1..]
+    :last_byte_lost => item[..item.size - 1]
+    :cut_off => return start + (items[..at] + [Text(item[..5])]).join(",")
+  }
+
+  start + (items[..at] + [remains] + items[at + 1..]).join(",") + end
+}
+
+// A tab that's frozen doesn't hear of the damage, and only meets it when it next saves.
+type Arrival = before_the_visit | heard | unheard
+
+fn damage(tab: BrowserTab, key: Str, text: Str, arrival: Arrival) {
+  tab.store(:local, key, text, is_heard: arrival == :heard)
+  if arrival == :before_the_visit { tab.reload() }
+}
+
+const entries: List<Text> = [
+  `{"culprit":"plover","method":"fishing_rod","motive":"fear"}`,
+  `{"culprit":"snipe","method":"ice_key","motive":"fear"}`,
+  `{"culprit":"coot","method":"ice_double","motive":"love"}`,
+]
+
+const short_books_entry = `{"culprit":"teal","method":"diving_suit","motive":"revenge"}`
+
+fn shelf_of(books: [Text]) -> Text { `{"verdicts":[` + books.join(",") + "]}" }
+
+test "whatever befalls an entry, and whenever, the others are kept and the reader is told" {
+  set_time_limit(2m)
+  (at, harm, arrival) = (each(0..entries.size), each(Harm.all), each(Arrival.all))
+  text = harmed(`{"verdicts":[`, entries, "]}", at, harm)
+  others = entries[..at] + if harm == :cut_off { entries[..0] } else { entries[at + 1..] }
+  warning = if others.is_empty() { whole_shelf } else { part_of_shelf }
+
+  tab = open_saved(draft: `{"clues":["salt_water","wet_brogues"],"page":3}`)
+  damage(tab, "shelf", text, arrival)
+  if arrival != :unheard {
+    expect titles(tab).size == others.size and warnings(tab) == [warning]
+  }
+
+  supply(tab, ["teal_slips"])
+  expect tab.stored(:local, "shelf") == shelf_of(others + [short_books_entry])
+  expect tab.stored(:local, "shelf.unread") == text
+  expect warnings(tab) == [warning]
+}
+
+test "whatever befalls a clue, and whenever, the earlier ones are kept and the reader is told" {
+  set_time_limit(2m)
+  (at, harm, arrival) = (each(0, 1, 7), each(Harm.all), each(Arrival.all))
+  clues = long_book.map(clue => "\"{clue}\"")
+  text = harmed(`{"clues":[`, clues, `],"page":8}`, at, harm)
+  counts: List<Text> = ["144", "48", "24", "12", "6", "4", "3", "2"]
+  warning = if at == 0 { whole_book } else { part_of_book }
+
+  tab = open_saved()
+  damage(tab, "draft", text, arrival)
+  if arrival != :unheard {
+    expect tab.texts(css("nav b")) == counts[..=at] and warnings(tab) == [warning]
+  }
+
+  tab.click("Chapter One")
+  expect tab.stored(:local, "draft") == `{"clues":[` + clues[..at].join(",") + `],"page":1}`
+  expect tab.stored(:local, "draft.unread") == text
+  expect warnings(tab) == [warning]
 }
