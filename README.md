@@ -32,13 +32,8 @@ The spec doesn't settle these.
 - **Should Rewrite from here be undoable?** One press discards that chapter and all the later ones,
   without asking. A finished book is still on the shelf, but an unfinished one is gone. A toast could
   offer Undo.
-- **Is "best divides" the smallest largest share?** That's what is built. Going by the fewest left on
-  average would change her choice in 4 of the 123 positions, and so change what lent links open.
 - **Should the editor's advice fit the mistake?** She always says that the largest number isn't the
   safest. But in 97 of the 136 short books, the reader went wrong by not taking the largest.
-- **Should the page say when it can't read what's saved?** If one entry on the shelf has been damaged
-  from outside, the whole shelf shows as empty, and the next book replaces it. The old text is kept
-  under the storage key `shelf.unread`. The page could warn, and keep the entries that it can read.
 
 ## The rules, and how they're checked
 
@@ -82,6 +77,19 @@ against site/src/lent_books.txt. That a finished book reaches the shelf is only 
 refused saves, reloads and crashes at each of the presses that end one. If the browser refuses every
 save until the tab is closed, the page says so, and the book is lost.
 
+**Damage to one saved book never costs you another, and you're told of it.** The shelf keeps every
+entry that can be read, in its order, even if the text around it is no longer JSON. The book in
+progress is kept up to its first clue that can't be read or couldn't have been chosen. The page says
+which of the two was damaged, for the rest of the visit, and on later ones until a save replaces the
+text. Before that happens, the text is put aside under `shelf.unread` or `draft.unread`, or with `.2`
+and so on after it. A tab that was open when the damage was done also keeps the books that it had on
+its shelf, and its own book in progress if no saved clue can be read.
+
+It's proved that a salvaged shelf has just the entries that were found, in order, and those that the
+tab had, and that a saved book passes as sound only if all its clues could have been chosen. Finding
+the entries and the clues is only tested, with slips at every byte of a sample of each. So are the
+warnings and the putting aside.
+
 These are only tested, though in every position of the game: that each guest can be unmasked in the
 eighth chapter, and that the editor's hints and the trophies are right. The drawings are tested on
 examples.
@@ -102,6 +110,7 @@ rest of the prose: the prologue, and each chapter's opening and passage.
 | art/ | The portraits and the rooms, in SVG |
 | views/ | The book, the board and the dialogs |
 | desk.stet | What's saved |
+| damage.stet | Notices saved text that's damaged, which rules/salvage.stet then reads |
 | lent_books.txt | The 144 books as they were published, for the tests |
 
 The detective always makes the same choice in the same position, so each solution ends exactly one

@@ -5,6 +5,7 @@ import widgets/toasts
 import ./art/people { CameoShape }
 import ./desk
 import ./rules/library { Book, numbered }
+import ./rules/salvage { readable_clues, readable_verdicts }
 import ./rules/story { Story }
 import ./views/bookcase { Bookcase }
 import ./views/facts { Facts }
@@ -35,6 +36,7 @@ view Page() {
         </button>
       </div>
     </header>
+    <DamageWarnings/>
     if @borrowed is some(book) {
       <Reading key={book.number} book={book}/>
     } else {
@@ -55,6 +57,27 @@ view Page() {
     }
     <toasts.ToastList/>
   </div>
+}
+
+view DamageWarnings() {
+  if desk.damaged_shelf is some(text) {
+    <p class="notice damage" role="alert">
+      if readable_verdicts(text).is_empty() {
+        "Your saved shelf couldn’t be read."
+      } else {
+        "Part of your saved shelf couldn’t be read. The rest has been kept."
+      }
+    </p>
+  }
+  if desk.damaged_draft is some(text) {
+    <p class="notice damage" role="alert">
+      if readable_clues(text).is_empty() {
+        "Your book in progress couldn’t be read."
+      } else {
+        "Part of your book in progress couldn’t be read. It’s kept up to that point."
+      }
+    </p>
+  }
 }
 
 view Reading(book: Book) {

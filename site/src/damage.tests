@@ -1,5 +1,5 @@
 // What the page does with saved text that has been damaged from outside.
-import test_tabs { BrowserTab, css }
+import test_tabs { BrowserTab, css, open_tab }
 import ./helpers { expect_standing, long_book, open_saved, short_book, supply }
 
 with test_tabs
@@ -138,4 +138,61 @@ test "whatever befalls a clue, and whenever, the earlier ones are kept and the r
   expect tab.stored(:local, "draft") == `{"clues":[` + clues[..at].join(",") + `],"page":1}`
   expect tab.stored(:local, "draft.unread") == text
   expect warnings(tab) == [warning]
+}
+
+test "a first visit and a sound save get no warning" {
+  tab = open_saved()
+  expect warnings(tab) == [] and tab.stored_keys(:local) == []
+  tab.click("Send for the Inspector")
+  supply(tab, short_book)
+  tab.reload()
+  expect warnings(tab) == [] and tab.stored_keys(:local) == ["draft", "shelf"]
+}
+
+test "every tab warns of both, even over a lent book, and they go on from the same salvage" {
+  tab = open_saved(draft: damaged_book, shelf: damaged_shelf)
+  other = open_tab("/?book=64")
+  supply(tab, ["wet_galoshes"])
+  other.click("Go to your own book")
+  expect other.texts(css("nav b")) == ["144", "48", "24", "12"]
+  expect warnings(tab) == [part_of_shelf, part_of_book] and warnings(other) == warnings(tab)
+}
+
+test "a tab that was open keeps what it had read before the damage" {
+  tab = open_saved(
+    draft: `{"clues":["salt_water","wet_brogues"],"page":3}`,
+    shelf: shelf_of(entries),
+  )
+  tab.store(:local, "draft", "nonsense")
+  tab.store(:local, "shelf", "nonsense")
+  expect warnings(tab) == [whole_shelf, whole_book]
+  supply(tab, ["teal_slips"])
+  expect tab.stored(:local, "shelf") == shelf_of(entries + [short_books_entry])
+}
+
+test "while the storage is full, the reader goes on, and damaged text waits to be put aside" {
+  tab = open_saved(draft: damaged_book, shelf: damaged_shelf)
+  tab.set_storage_full(true)
+  tab.click("Chapter One")
+  tab.click("Rewrite from here")
+  supply(tab, short_book)
+  expect titles(tab) == ["Incurious Dog", "Steamed Letter", "Late Quotation"]
+  expect tab.stored(:local, "draft") == damaged_book
+  expect tab.stored(:local, "shelf") == damaged_shelf
+
+  tab.set_storage_full(false)
+  tab.click("Gather the guests")
+  tab.reload()
+  expect tab.texts(css("nav b")) == ["144", "48", "12", "1"]
+  expect titles(tab) == ["Incurious Dog", "Steamed Letter", "Late Quotation"]
+  expect tab.stored(:local, "draft.unread") == damaged_book
+  expect tab.stored(:local, "shelf.unread") == damaged_shelf
+}
+
+// The change ends in the slot's default, which a slot would take for no change at all.
+test "a book with no readable clue can be turned back to its prologue" {
+  tab = open_saved(draft: `{"clues":["goose"],"page":1}`)
+  expect tab.texts(css(".kicker")) == ["Chapter One"]
+  tab.click("Prologue")
+  expect tab.texts(css(".kicker")) == ["Prologue"]
 }

@@ -1,36 +1,76 @@
 // The page's state, which lasts from one visit to the next.
 import storage
+import ./damage { damage_to }
 import ./rules/clues { Clue }
 import ./rules/draft { Draft }
+import ./rules/salvage { salvaged_draft, salvaged_shelf, sound_draft, sound_shelf }
 import ./rules/shelf { Shelf }
 
-live saved_draft = storage.slot("draft", Draft {})
-live saved_shelf = storage.slot("shelf", Shelf {})
+// A slot puts text aside before it replaces it only if it can't read it. So these read nothing but
+// sound text, and what's left of damaged text is added below.
+live saved_draft = storage.slot("draft", Draft {}, from_text: sound_draft)
+live saved_shelf = storage.slot("shelf", Shelf {}, from_text: sound_shelf)
 
-pub live story = @saved_draft.value.story()
-pub live page_number = @saved_draft.value.page
-pub live shelf = @saved_shelf.value
+live draft_damage = damage_to("draft", text => sound_draft(text) is not none)
+live shelf_damage = damage_to("shelf", text => sound_shelf(text) is not none)
 
-pub fn turn_to(page: Int) { @saved_draft.change(it => it.page = page) }
+pub live damaged_draft = @draft_damage.latest
+pub live damaged_shelf = @shelf_damage.latest
+
+// After a refused save, the damaged text is still there, but the slot has the newer draft.
+live text_to_salvage: Text? = if @saved_draft.has_failed { none } else { @draft_damage.text }
+
+live draft = match @text_to_salvage {
+  some(text) => salvaged_draft(text, @saved_draft.value)
+  none => @saved_draft.value
+}
+
+pub live story = @draft.story()
+pub live page_number = @draft.page
+
+pub live shelf = match @shelf_damage.text {
+  some(text) => salvaged_shelf(text, @saved_shelf.value)
+  none => @saved_shelf.value
+}
+
+// Every change to the draft comes through here, so that it's made to what could be salvaged.
+fn change_draft(make_change: pure fn(edit Draft)) {
+  @draft_damage.look_again()
+  if copy @text_to_salvage is some(text) {
+    @saved_draft.change(it => it = salvaged_draft(text, it))
+  }
+
+  @saved_draft.change(make_change)
+  @draft_damage.look_again()
+}
+
+pub fn turn_to(page: Int) { change_draft(it => it.page = page) }
 
 pub fn choose(clue: Clue) {
   shown = copy @story.clues
-  @saved_draft.change(it => it.choose(shown, clue))
+  change_draft(it => it.choose(shown, clue))
 }
 
 pub fn rewrite_from(chapter: Int) {
   shown = copy @story.clues
-  @saved_draft.change(it => it.rewrite_from(shown, chapter))
+  change_draft(it => it.rewrite_from(shown, chapter))
 }
 
 // A book goes on the shelf as soon as its case is closed. The shelf's save can fail, or be lost in
 // a crash, when the draft's isn't. So this looks again as the page opens, and at every turn of it.
 task shelve {
-  restart on @saved_draft.value
+  restart on @draft
 
   finished = @story.verdict()
   is_missing = finished is some(verdict) and not @shelf.verdicts.has(verdict)
   if is_missing or @saved_shelf.has_failed {
-    @saved_shelf.change(it => if finished is some(verdict) { it.add(verdict) })
+    @shelf_damage.look_again()
+    damaged = copy @shelf_damage.text
+    @saved_shelf.change(it => {
+      if damaged is some(text) { it = salvaged_shelf(text, it) }
+      if finished is some(verdict) { it.add(verdict) }
+    })
+
+    @shelf_damage.look_again()
   }
 }

@@ -1,0 +1,93 @@
+// Tells sound saved text from damaged, and finds what can still be read in the latter. Damaged text
+// may not be JSON at all, so it's searched, and not parsed as a whole.
+import json { Json }
+import ./clues { Clue }
+import ./draft { Draft }
+import ./shelf { Shelf }
+import ./solutions { Solution }
+import ./story { Story, is_playable }
+
+// Gives none if any of the text is damaged.
+pub fn sound_shelf(text: Str) -> Shelf? {
+  shelf = try json.try_decode<Shelf>(text)
+  if shelf.verdicts.is_empty() and not is_read_in_full<Shelf>(text) { return none }
+  shelf
+}
+
+// Gives none if any of the text is damaged. A clue that couldn't have been chosen counts as damage.
+pub fn sound_draft(text: Str) -> Draft? {
+  // No clue is dropped from a draft that passes as sound.
+  claim if result is some(draft) { is_playable(draft.clues) }
+
+  draft = try json.try_decode<Draft>(text)
+  if draft.clues.is_empty() and not is_read_in_full<Draft>(text) { return none }
+  if draft.story().clues != draft.clues { return none }
+  draft
+}
+
+// The usual reader skips a list whose name is damaged, and so takes it for an empty one.
+fn is_read_in_full<T: Json + Owned>(text: Str) -> Bool {
+  _ = json.decode_strict<T>(text) catch _ { return false }
+  true
+}
+
+// The entries that can be read in a damaged shelf, in their order.
+pub fn readable_verdicts(text: Str) -> List<Solution> {
+  var verdicts = List<Solution>(), open_braces = List<Int>()
+  for at, byte in text.bytes {
+    if byte == '{' { open_braces.push(at) }
+    if byte == '}' and open_braces.pop() is some(from) {
+      if json.try_decode<Solution>(text[from..=at]) is some(verdict) { verdicts.push(verdict) }
+    }
+  }
+
+  verdicts
+}
+
+// The clues of a damaged draft, up to the first that can't be read or couldn't have been chosen.
+pub fn readable_clues(text: Str) -> List<Clue> {
+  claim is_playable(result)
+
+  var clues = List<Clue>(), rest: Str = text.cut('[').1 else ""
+  while rest.cut('"') is (gap, some(quoted)) {
+    if gap.trim() != if clues.is_empty() { "" } else { "," } { break }
+    (name, after) = quoted.cut('"')
+    clues.push(Clue.from_name(name) else break)
+    rest = after else break
+  }
+
+  Story.replay(clues).clues
+}
+
+fn readable_page(text: Str) -> Int? {
+  field = try text.cut_text(`"page"`).1
+  value = try field.cut(':').1
+  value.cut('}').0.cut(',').0.trim().to_int()
+}
+
+// A tab that was open when the damage was done still has the last value that it could read. That's
+// `known` below, and it's empty in a tab that was opened later.
+
+pub fn salvaged_shelf(text: Str, known: Shelf) -> Shelf {
+  claim result.verdicts.starts_with(readable_verdicts(text))
+  claim every verdict: Solution {
+    result.verdicts.has(verdict)
+      == (readable_verdicts(text).has(verdict) or known.verdicts.has(verdict))
+  }
+
+  found = readable_verdicts(text)
+  Shelf { verdicts: found + known.verdicts.filter(verdict => not found.has(verdict)) }
+}
+
+// The text may be of a newer book than the known one, so it comes first if it has any clue left.
+pub fn salvaged_draft(text: Str, known: Draft) -> Draft {
+  claim if readable_clues(text).is_empty() {
+    result.clues == known.clues
+  } else {
+    result.clues == readable_clues(text)
+  }
+
+  clues = readable_clues(text)
+  if clues.is_empty() and not known.clues.is_empty() { return known }
+  Draft { clues, page: readable_page(text) else clues.size }
+}
