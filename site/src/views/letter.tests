@@ -1,5 +1,5 @@
-import test_tabs { css }
-import ../helpers { expect_standing, finish, long_book, offer, short_book, write }
+import test_tabs { css, open_tab }
+import ../helpers { expect_standing, finish, long_book, offer, short_book, supply, write }
 
 with test_tabs
 
@@ -28,6 +28,43 @@ test "the editor sends a short book back to where it went wrong" {
   expect tab.count(css(".hint")) == 0
   tab.click("Ask your editor")
   expect tab.texts(css("[data-clue=teal_slips] .hint")) == ["This will be over by Chapter Three."]
+}
+
+// Finishes the book in a browser of its own, and reads the letter.
+fn letter(clues: [Text]) -> Text {
+  tab = open_tab("/", browser: clues.join(" "))
+  tab.click("Send for the Inspector")
+  supply(tab, clues)
+  tab.click("Gather the guests")
+  tab.texts(css(".letter p")).join(" ")
+}
+
+test "a reader who took the smaller number is told that the larger was safer" {
+  expect letter(short_book)
+    == "Ingenious, but it’s over in 3 chapters, and we are paying for 8. "
+      + "It was your clue in Chapter Two that let her finish early. It left 12 solutions and 3 "
+      + "suspects. Another would have left 24 solutions and 6 suspects, and could have gone the "
+      + "distance. You gave away too much: the larger number was the safer one here."
+}
+
+test "a reader who kept as many solutions but fewer suspects is warned of the largest number" {
+  advice = "The largest number isn’t always the safest: it helps to keep plenty of suspects."
+  more = letter(["icy_water", "empty_corridor", "no_grudges", "steady_pulses", "heron_slips"])
+  expect more.contains("in Chapter Three") and more.ends_with(advice)
+  expect more.contains("15 solutions and 5 suspects. Another would have left 8 solutions and 6 ")
+
+  tied = letter(["muddy_water", "silent_night", "wet_galoshes", "steady_pulses", "love_letter"])
+  expect tied.contains("in Chapter Four") and tied.ends_with(advice)
+  expect tied.contains("6 solutions and 2 suspects. Another would have left 6 solutions and 3 ")
+}
+
+test "a reader whom the numbers couldn't have helped is told to ask the editor" {
+  text = letter(["salt_water", "dry_boots", "glint_of_glass", "teal_slips"])
+  expect text.contains("in Chapter Three")
+  expect text.contains("12 solutions and 3 suspects. Another would have left 12 solutions and 3 ")
+  expect text.ends_with(
+    "The numbers couldn’t have told you that, but “Ask your editor” would have."
+  )
 }
 
 test "a book of eight chapters is accepted, and another can be begun" {
