@@ -71,6 +71,8 @@ fn longest(clues: [Clue]) -> Int {
   beginning_with(clues).map(book => book.clues.size).max() else panic("a book begins that way")
 }
 
+fn count_suspects(books: [Book]) -> Int { Set.of(books.map(book => book.verdict.culprit)).size }
+
 fn expect_offers(tab: BrowserTab, earlier: [Clue], choices: [Clue]) {
   expect tab.texts(css("#page-title")) == [opening(choices[0].inquiry).title]
   expect tab.count(css(".offer")) == choices.size
@@ -78,7 +80,7 @@ fn expect_offers(tab: BrowserTab, earlier: [Clue], choices: [Clue]) {
   tab.click("Ask your editor")
   for clue in choices {
     left = beginning_with(earlier + [clue])
-    suspects = Set.of(left.map(book => book.verdict.culprit)).size.with_noun("suspect", "suspects")
+    suspects = count_suspects(left).with_noun("suspect", "suspects")
     end = longest(earlier + [clue])
     hint = if end == 8 { "This can last until" } else { "This will be over by" }
     words = "{finding(clue).fact} {finding(clue).meaning} {hint} {chapter_names[end]}."
@@ -124,11 +126,10 @@ fn expect_ending(tab: BrowserTab, book: Book, shown: Str) {
   expect tab.count(css(".quoted")) > book.clues.size
   for sentence in tab.texts(css(".quoted")) { expect shown.contains(sentence) }
 
-  // The editor blames the first clue after which no book has eight chapters.
-  var kept = book.clues.size
-  while longest(book.clues[..kept]) < 8 { kept -= 1 }
+  kept = chapters_without_mistake(book)
   expect tab.texts(css(".page-foot .primary"))
     == [if kept == 8 { "Write another" } else { "Rewrite from {chapter_names[kept + 1]}" }]
+  expect tab.texts(css(".letter p")) == [if kept == 8 { acceptance(tab) } else { rejection(book) }]
 
   for at, left in tab.texts(css(".argument .left b")) {
     tab.hover(css(".argument li:nth-child({at + 1})"))
@@ -137,4 +138,51 @@ fn expect_ending(tab: BrowserTab, book: Book, shown: Str) {
 
   tab.click("Lend it to a friend")
   expect (tab.copied() else "").ends_with("/?book={book.number}")
+}
+
+// The editor blames the first clue after which no book has eight chapters.
+fn chapters_without_mistake(book: Book) -> Int {
+  var kept = book.clues.size
+  while longest(book.clues[..kept]) < 8 { kept -= 1 }
+  kept
+}
+
+fn acceptance(tab: BrowserTab) -> Text {
+  "All 8 chapters, and I suspected everybody. We shall bind it in gilt. "
+    + if tab.count(css(".letter .won")) == 6 {
+      "That makes the whole set, and the Inspector has asked for a holiday."
+    } else {
+      "Any of the six guests can be unmasked in the last chapter. Could you manage them all?"
+    }
+}
+
+const advice: List<Text> = [
+  "You gave away too much: the larger number was the safer one here.",
+  "The largest number isn’t always the safest: it helps to keep plenty of suspects.",
+  "The numbers couldn’t have told you that, but “Ask your editor” would have.",
+]
+
+// The letter that a short book has to get.
+fn rejection(book: Book) -> Text {
+  earlier = book.clues[..chapters_without_mistake(book)]
+  lasting = Clue.all.filter(clue => beginning_with(earlier + [clue]).any(it => it.clues.size == 8))
+  [other_clue] = lasting else panic("just one other offer could have lasted")
+  taken = beginning_with(book.clues[..=earlier.size])
+  other = beginning_with(earlier + [other_clue])
+  applies = [other.size > taken.size, count_suspects(other) > count_suspects(taken), true]
+
+  "Ingenious, but it’s over in {book.clues.size} chapters, and we are paying for 8. It was your "
+    + "clue in {chapter_names[earlier.size + 1]} that let her finish early. It left {field(taken)}. "
+    + "Another would have left {field(other)}, and could have gone the distance. "
+    + advice[applies.find(true) else panic("the last always applies")]
+}
+
+fn field(books: [Book]) -> Text {
+  solutions = books.size.with_noun("solution", "solutions")
+  "{solutions} and {count_suspects(books).with_noun("suspect", "suspects")}"
+}
+
+test "the letters that the page is held to give the three pieces of advice 97, 27 and 12 times" {
+  letters = lent_books.filter(book => book.clues.size < 8).map(rejection)
+  expect advice.map(piece => letters.count(letter => letter.ends_with(piece))) == [97, 27, 12]
 }
