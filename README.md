@@ -32,8 +32,6 @@ The spec doesn't settle these.
 - **Should Rewrite from here be undoable?** One press discards that chapter and all the later ones,
   without asking. A finished book is still on the shelf, but an unfinished one is gone. A toast could
   offer Undo.
-- **Should the editor's advice fit the mistake?** She always says that the largest number isn't the
-  safest. But in 97 of the 136 short books, the reader went wrong by not taking the largest.
 
 ## The rules, and how they're checked
 
@@ -89,6 +87,17 @@ It's proved that a salvaged shelf has just the entries that were found, in order
 tab had, and that a saved book passes as sound only if all its clues could have been chosen. Finding
 the entries and the clues is only tested, with slips at every byte of a sample of each. So are the
 warnings and the putting aside.
+
+**Every number in the editor's letter is exact, and her advice is true of your mistake.** For a short
+book she names the chapter where it went wrong, and gives the solutions and suspects that your clue
+left, and those that the offer that could have lasted would have left. If that one left more
+solutions, she says that the larger number was safer. Or else, if it left more suspects, she says to
+keep plenty of those. Otherwise she says that only Ask your editor would have told you.
+
+It's proved that the four numbers are exact, that the second pair is from the same chapter of a
+full-length book that had been the same until then, and that the advice follows from them in that
+order. That she names the right chapter, and that it had just one such offer, is only tested. All 144
+letters are compared word for word.
 
 These are only tested, though in every position of the game: that each guest can be unmasked in the
 eighth chapter, and that the editor's hints and the trophies are right. The drawings are tested on

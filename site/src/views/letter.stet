@@ -1,5 +1,6 @@
 // The editor's verdict on a finished book, which says where a short one went wrong.
 import ../rules/library { Book, last_chapter }
+import ../rules/mistake { Advice, Field, mistake_in }
 import ../rules/shelf { Shelf }
 import ../rules/solutions { Guest }
 import ../words/phrases { chapter_name }
@@ -7,16 +8,18 @@ import ./bookcase { Trophies }
 import ./share { ShareButton }
 
 pub view Letter(book: Book, shelf: Shelf, on.rewrite: Int) {
-  turning_point = book.turning_point()
+  mistake = mistake_in(book)
   trophies = shelf.trophies()
 
   <aside class="letter" aria-label="A note from your editor">
     <h3>"From your editor"</h3>
-    if turning_point is some(chapter) {
+    if mistake is some(slip) {
       <p>
         "Ingenious, but it’s over in {book.clues.size} chapters, and we are paying for {last_chapter}. "
-        "It was your clue in {chapter_name(chapter)} that let her finish early. The largest number "
-        "isn’t always the safest: it helps to keep plenty of suspects."
+        "It was your clue in {chapter_name(slip.chapter)} that let her finish early. "
+        "It left {describe(slip.taken)}. "
+        "Another would have left {describe(slip.missed)}, and could have gone the distance. "
+        {lesson(slip.advice())}
       </p>
     } else {
       <p>
@@ -32,11 +35,22 @@ pub view Letter(book: Book, shelf: Shelf, on.rewrite: Int) {
   </aside>
   <footer class="page-foot">
     <ShareButton book={book}/>
-    <button class.primary={turning_point is none} on.click={on.rewrite(1)}>"Write another"</button>
-    if turning_point is some(chapter) {
+    <button class.primary={mistake is none} on.click={on.rewrite(1)}>"Write another"</button>
+    if mistake?.chapter is some(chapter) {
       <button class="primary" on.click={on.rewrite(chapter)}>
         "Rewrite from {chapter_name(chapter)}"
       </button>
     }
   </footer>
+}
+
+fn describe(field: Field) -> Text {
+  solutions = field.solutions.with_noun("solution", "solutions")
+  "{solutions} and {field.suspects.with_noun("suspect", "suspects")}"
+}
+
+table lesson(advice: Advice) -> Str {
+  :keep_more_solutions => "You gave away too much: the larger number was the safer one here."
+  :keep_more_suspects  => "The largest number isn’t always the safest: it helps to keep plenty of suspects."
+  :ask_the_editor      => "The numbers couldn’t have told you that, but “Ask your editor” would have."
 }

@@ -1,0 +1,65 @@
+// Where a short book went wrong, and what the reader can learn from it.
+import ./clues { Clue, fitting, left_by }
+import ./library { Book, books }
+import ./solutions { Guest }
+import ./tally { in_play }
+
+// How much of the case is still open.
+pub data Field { solutions: Size, suspects: Size }
+
+spec fn is_left_by(field: Field, clues: [Clue]) -> Bool {
+  field.solutions == fitting(clues).size
+    and field.suspects == Guest.all.count(guest => fitting(clues).any(it => it.culprit == guest))
+}
+
+fn field_left_by(clues: [Clue]) -> Field {
+  claim is_left_by(result, clues)
+
+  standing = left_by(clues)
+  Field { solutions: standing.size, suspects: in_play(standing).guests.size }
+}
+
+// `taken` is what the reader's clue left, and `missed` is what the offer that could have lasted
+// would have left.
+pub data Mistake { chapter: Int, taken: Field, missed: Field }
+
+// Gives none for a book that goes the distance.
+pub fn mistake_in(book: Book) -> Mistake? {
+  claim if result is some(mistake) { is_left_by(mistake.taken, book.clues[..mistake.chapter]) }
+
+  // What was missed is the same chapter of a full-length book that had been the same until then.
+  claim if result is some(mistake) {
+    any other in books {
+      other.goes_the_distance()
+        and other.clues.starts_with(book.clues[..mistake.chapter - 1])
+        and is_left_by(mistake.missed, other.clues[..mistake.chapter])
+    }
+  }
+
+  chapter = try book.turning_point()
+  earlier = book.clues[..chapter - 1]
+  lasting = books.first_where(other => other.goes_the_distance() and other.clues.starts_with(earlier))
+    else panic("the last chapter was in reach until the turning point")
+  Mistake {
+    chapter,
+    taken: field_left_by(book.clues[..chapter]),
+    missed: field_left_by(lasting.clues[..chapter]),
+  }
+}
+
+pub type Advice = keep_more_solutions | keep_more_suspects | ask_the_editor
+
+pub fn Mistake.advice(self) -> Advice {
+  claim (result == :keep_more_solutions) == (@missed.solutions > @taken.solutions)
+  claim (result == :ask_the_editor)
+    == (@missed.solutions <= @taken.solutions and @missed.suspects <= @taken.suspects)
+
+  // Nobody is warned off the larger number when that would have saved the book, or told to keep
+  // more suspects when that wouldn't have.
+  claim if result == :keep_more_suspects {
+    @taken.solutions >= @missed.solutions and @taken.suspects < @missed.suspects
+  }
+
+  if @missed.solutions > @taken.solutions { return :keep_more_solutions }
+  if @missed.suspects > @taken.suspects { :keep_more_suspects } else { :ask_the_editor }
+}
