@@ -10,7 +10,8 @@ it from your own clues. Try to keep her guessing until Chapter Eight, and then t
 of the six guests as the thief.
 
 - **Point at a result** to see what it would strike out, or at a suit on the board to read it.
-- **The tabs** turn back to any chapter, where you can rewrite the book from there.
+- **The tabs** turn back to any chapter, where you can rewrite the book from there. **Undo**
+  takes that back.
 - **Ask your editor** says how long each choice can last, and **Why this inquiry?** shows the
   Inspector's working.
 - **The facts** has everything that's known before the first chapter.
@@ -24,14 +25,6 @@ Node 22.15 or later:
     stet test           # runs the tests, some of them in Chromium
     stet prove          # proves the claims
     stet release        # writes the site to site/dist
-
-## Questions for the owner
-
-The spec doesn't settle these.
-
-- **Should Rewrite from here be undoable?** One press discards that chapter and all the later ones,
-  without asking. A finished book is still on the shelf, but an unfinished one is gone. A toast could
-  offer Undo.
 
 ## The rules, and how they're checked
 
@@ -87,6 +80,13 @@ It's proved that a salvaged shelf has just the entries that were found, in order
 tab had, and that a saved book passes as sound only if all its clues could have been chosen. Finding
 the entries and the clues is only tested, with slips at every byte of a sample of each. So are the
 warnings and the putting aside.
+
+**Undo gives back just the book that you had, and never destroys a newer one.** Rewrite from here acts
+at once, and Undo then stands at the top of each page of your book. It brings back the clues that
+there were before the latest rewrite, and opens the page where that was pressed. The offer ends when
+it's used, when the clues change in any tab, or on a reload. The buttons under the editor's letter
+have no Undo, since that book is on the shelf. Books are told apart by their clues, so another tab's
+turning of pages isn't a change. Nor is work that it did and took back before this tab heard of it.
 
 **Every number in the editor's letter is exact, and her advice is true of your mistake.** For a short
 book she names the chapter where it went wrong, and gives the solutions and suspects that your clue
