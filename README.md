@@ -88,6 +88,11 @@ it's used, when the clues change in any tab, or on a reload. The buttons under t
 have no Undo, since that book is on the shelf. Books are told apart by their clues, so another tab's
 turning of pages isn't a change. Nor is work that it did and took back before this tab heard of it.
 
+It's proved that a rewrite remembers just the clues that there were and its own chapter, that Undo
+brings those back if the saved clues are still the ones that the rewrite left, and that it otherwise
+changes nothing. So it never costs a saved book a clue. When the offer is shown, and that it can be
+reached, is only tested.
+
 **Every number in the editor's letter is exact, and her advice is true of your mistake.** For a short
 book she names the chapter where it went wrong, and gives the solutions and suspects that your clue
 left, and those that the offer that could have lasted would have left. If that one left more
@@ -133,6 +138,8 @@ The page uses Stet's look, icons, dialog, tabs and toasts. It leaves out these p
 - **tooltips,** since a mark on the board has to be readable by a tap. A caption does that job.
 - **data_table,** since the board is a drawing and the notebook is a bar chart, and neither has
   anything to sort or filter.
-- **undo,** since a book is a list of clues, and rewriting just shortens it (see the questions above).
+- **undo,** since there's only one step to take back, and it has to be checked against the saved book.
+- **toasts for Undo and the warnings of damage,** which have to stay. A toast would cover the offers
+  on a phone, and its × would be one more way to lose the chapters.
 - **the tabs widget for the chapters,** which are a table of contents. Turning to one moves the focus
   to its title, where the widget would keep it on the tab.

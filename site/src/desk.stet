@@ -2,7 +2,7 @@
 import storage
 import ./damage { damage_to }
 import ./rules/clues { Clue }
-import ./rules/draft { Draft }
+import ./rules/draft { Draft, Rewrite }
 import ./rules/salvage { salvaged_draft, salvaged_shelf, sound_draft, sound_shelf }
 import ./rules/shelf { Shelf }
 
@@ -34,14 +34,15 @@ pub live shelf = match @shelf_damage.text {
 }
 
 // Every change to the draft comes through here, so that it's made to what could be salvaged.
-fn change_draft(make_change: pure fn(edit Draft)) {
+fn change_draft<R: Owned>(make_change: pure fn(edit Draft) -> R) -> R {
   @draft_damage.look_again()
   if copy @text_to_salvage is some(text) {
     @saved_draft.change(it => it = salvaged_draft(text, it))
   }
 
-  @saved_draft.change(make_change)
+  outcome = @saved_draft.change(make_change)
   @draft_damage.look_again()
+  outcome
 }
 
 pub fn turn_to(page: Int) { change_draft(it => it.page = page) }
@@ -51,9 +52,25 @@ pub fn choose(clue: Clue) {
   change_draft(it => it.choose(shown, clue))
 }
 
-pub fn rewrite_from(chapter: Int) {
+// The rewrite that Undo would take back. It isn't saved, so a reload ends the offer.
+pub var undoable: Rewrite? = none
+
+pub fn rewrite_from(chapter: Int, offers_undo: Bool) {
   shown = copy @story.clues
-  change_draft(it => it.rewrite_from(shown, chapter))
+  rewrite = change_draft(it => it.rewrite_from(shown, chapter))
+  if offers_undo { @undoable = rewrite }
+}
+
+pub fn undo() {
+  rewrite = @undoable.take() else return
+  change_draft(it => it.undo(rewrite))
+}
+
+// Whichever tab changes the clues, the offer ends, and doesn't come back if they do.
+task withdraw_undo {
+  restart on @story.clues
+
+  if @undoable is some(rewrite) and rewrite.kept != @story.clues { @undoable = none }
 }
 
 // A book goes on the shelf as soon as its case is closed. The shelf's save can fail, or be lost in

@@ -38,8 +38,8 @@ pub fn Draft.story(self) -> Story {
   Story.replay(@clues)
 }
 
-// A tab that has been asleep may show an older book than the one that's saved. So the two changes
-// below are given the clues that the reader was shown, and leave any other book as it is.
+// A tab that has been asleep may show an older book than the one that's saved. So choosing and
+// rewriting are given the clues that the reader was shown, and leave any other book as it is.
 
 // Ends the unwritten chapter with this clue, if it's on offer.
 pub fn Draft.choose(edit self, shown: [Clue], clue: Clue) {
@@ -54,9 +54,20 @@ pub fn Draft.choose(edit self, shown: [Clue], clue: Clue) {
   if story.supply(clue) { self = Draft { clues: story.clues, page: story.clues.size } }
 }
 
-// Takes back this chapter's clue, and all that came after it.
-pub fn Draft.rewrite_from(edit self, shown: [Clue], chapter: Int) {
+// The book as it was, open at the chapter that was rewritten, and the clues that were left.
+pub type Rewrite { pub readonly earlier: Draft, pub readonly kept: List<Clue> }
+  claim @earlier.clues.starts_with(@kept)
+
+// Takes back this chapter's clue, and all that came after it. Gives none if it left the book alone.
+pub fn Draft.rewrite_from(edit self, shown: [Clue], chapter: Int) -> Rewrite? {
   require chapter >= 1
+  claim (result is not none) == ((old @story()).clues == shown)
+  claim if result is some(rewrite) {
+    rewrite.earlier.clues == old @clues
+      and rewrite.earlier.page == chapter
+      and rewrite.kept == @clues
+  }
+
   claim if (old @story()).clues == shown {
     (old @clues).starts_with(@clues)
       and @clues.size == min(chapter - 1, old @clues.size)
@@ -65,9 +76,21 @@ pub fn Draft.rewrite_from(edit self, shown: [Clue], chapter: Int) {
     identical(self, old self)
   }
 
-  if @story().clues != shown { return }
+  if @story().clues != shown { return none }
+  earlier = Draft { clues: @clues, page: chapter }
   @clues.truncate(chapter - 1)
   @page = chapter
+  Rewrite { earlier, kept: @clues }
+}
+
+// Brings back the book that was rewritten, unless its clues have changed since.
+pub fn Draft.undo(edit self, rewrite: Rewrite) {
+  claim if old @clues == rewrite.kept { self == rewrite.earlier } else { identical(self, old self) }
+
+  // Whichever book is saved, it loses no clue.
+  claim @clues.starts_with(old @clues)
+
+  if @clues == rewrite.kept { self = rewrite.earlier }
 }
 
 test "choosing a clue opens the draft at the chapter that it ends" {
@@ -80,7 +103,7 @@ test "choosing a clue opens the draft at the chapter that it ends" {
   draft.choose([:salt_water], :salt_water)
   expect draft == Draft { clues: [:salt_water], page: 1 }
 
-  draft.rewrite_from([:salt_water], 1)
+  _ = draft.rewrite_from([:salt_water], 1)
   expect draft == Draft { page: 1 }
 }
 

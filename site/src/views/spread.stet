@@ -10,6 +10,7 @@ import ./chapter { Prologue, UnwrittenChapter, WrittenChapter }
 import ./contents { Contents }
 import ./ending { Ending }
 import ./letter { Letter }
+import ./undo { UndoOffer }
 
 // Only the reader's own book can be rewritten.
 pub view Spread(story: Story, page_number: Int, is_own: Bool, on.turn: Int) {
@@ -48,8 +49,13 @@ pub view Spread(story: Story, page_number: Int, is_own: Bool, on.turn: Int) {
     Window.focus("outcome")
   }
 
-  fn rewrite_from(chapter: Int) {
-    desk.rewrite_from(chapter)
+  fn rewrite_from(chapter: Int, offers_undo: Bool) {
+    desk.rewrite_from(chapter, offers_undo)
+    show_page()
+  }
+
+  fn undo() {
+    desk.undo()
     show_page()
   }
 
@@ -57,6 +63,9 @@ pub view Spread(story: Story, page_number: Int, is_own: Bool, on.turn: Int) {
     <div class="book">
       <Contents story={story} page={@page} on.turn={turn_to(value)}/>
       <article class="leaf">
+        if is_own and desk.undoable is some(rewrite) {
+          <UndoOffer rewrite={rewrite} on.undo={undo()}/>
+        }
         if @page != :summation { <Room clues={@known} inquiry={@inquiry}/> }
         match @page {
           :prologue => <Prologue is_own={is_own} on.next={turn_to(1)}/>
@@ -71,7 +80,7 @@ pub view Spread(story: Story, page_number: Int, is_own: Bool, on.turn: Int) {
             clues={@known}
             is_own={is_own}
             on.next={turn_to(chapter + 1)}
-            on.rewrite={rewrite_from(chapter)}
+            on.rewrite={rewrite_from(chapter, offers_undo: true)}
           />
           :summation => {
             <Ending story={story} on.follow={@followed = value}/>
@@ -83,7 +92,7 @@ pub view Spread(story: Story, page_number: Int, is_own: Bool, on.turn: Int) {
               <Letter
                 book={ending_in(verdict)}
                 shelf={desk.shelf}
-                on.rewrite={rewrite_from(value)}
+                on.rewrite={rewrite_from(value, offers_undo: false)}
               />
             }
           }

@@ -1,0 +1,170 @@
+import test_tabs { BrowserTab, css, open_blank_tab, open_tab, wait }
+import ../helpers {
+  expect_standing, finish, is_standing, long_book, offer, open_saved, short_book, write,
+}
+
+with test_tabs
+
+const seven_counts: List<Text> = ["144", "48", "24", "12", "6", "4", "3", "2"]
+
+fn counts(tab: BrowserTab) -> List<Text> { tab.texts(css("nav b")) }
+
+// Writes seven chapters, and throws away all but the first.
+fn rewritten() -> BrowserTab {
+  tab = write(long_book[..7])
+  tab.click("Chapter Two")
+  expect not tab.is_visible("Undo")
+  tab.click("Rewrite from here")
+  expect counts(tab) == ["144", "48"] and tab.is_visible("Undo")
+  tab
+}
+
+test "Undo waits while pages are turned, brings back the book and its page, and is saved" {
+  tab = rewritten()
+  expect tab.texts(css(".undo span")) == ["You rubbed out 6 chapters."]
+  tab.click("Prologue")
+  wait(24h)
+  tab.click("Undo")
+  for _ in 0..2 {
+    expect tab.texts(css(".kicker")) == ["Chapter Two"] and counts(tab) == seven_counts
+    expect not tab.is_visible("Undo")
+    tab.reload()
+  }
+}
+
+test "the offer ends with the next clue, or a reload" {
+  tab = rewritten()
+  if each(true, false) {
+    tab.click(offer("creaking_hinge"))
+    expect_standing(tab, 20)
+  } else {
+    tab.reload()
+    expect_standing(tab, 48)
+  }
+
+  expect not tab.is_visible("Undo")
+}
+
+test "after two rewrites, Undo takes back only the second" {
+  tab = write(long_book[..7])
+  for chapter in ["Chapter Five", "Chapter Two"] {
+    tab.click(chapter)
+    tab.click("Rewrite from here")
+  }
+
+  tab.click("Undo")
+  expect counts(tab) == seven_counts[..5] and not tab.is_visible("Undo")
+}
+
+test "Undo leaves alone a book that another tab has changed, unheard, and shows it" {
+  (newer, shown) = each(
+    (`{"clues":["icy_water"],"page":1}`, 48),
+    (`{"clues":["muddy_water","creaking_hinge"],"page":2}`, 20),
+    (`{"clues":["muddy_water","silent_night"],"page":2}`, 24),
+    (`{"clues":[],"page":1}`, 144),
+  )
+  tab = write(long_book[..3])
+  tab.click("Chapter Two")
+
+  // If the rewrite couldn't be saved, this tab's book is in its memory alone.
+  tab.set_storage_full(each(false, true))
+  tab.click("Rewrite from here")
+  tab.set_storage_full(false)
+
+  tab.store(:local, "draft", newer, is_heard: false)
+  tab.click("Undo")
+  expect tab.stored(:local, "draft") == newer and not tab.is_visible("Undo")
+  expect_standing(tab, shown)
+  expect is_standing(tab, "coot ice_key love") == (shown is 48 | 144)
+}
+
+test "another tab's turning of pages keeps the offer, and its clue ends it for good" {
+  tab = rewritten()
+  other = open_tab("/")
+  expect not other.is_visible("Undo")
+  other.click("Prologue")
+  other.click("Chapter Two")
+  expect tab.is_visible("Undo")
+
+  if each(true, false) { tab.hide() }
+  other.click(offer("creaking_hinge"))
+  other.click("Rewrite from here")
+  tab.show()
+  expect counts(tab) == ["144", "48"] and not tab.is_visible("Undo")
+
+  other.click("Undo")
+  expect counts(tab) == ["144", "48", "20"]
+}
+
+test "Undo opens the page that this reader was on, wherever another tab had turned to" {
+  tab = write(short_book[..2])
+  tab.store(:local, "draft", `{"clues":["salt_water","wet_brogues"],"page":0}`, is_heard: false)
+  tab.click("Rewrite from here")
+  tab.click("Undo")
+  expect tab.stored(:local, "draft") == `{"clues":["salt_water","wet_brogues"],"page":2}`
+}
+
+test "a rewrite that found another book, and did nothing, offers no Undo" {
+  tab = write(short_book[..2])
+  tab.store(:local, "draft", `{"clues":["salt_water"],"page":2}`, is_heard: false)
+  tab.click("Rewrite from here")
+  expect counts(tab) == ["144", "48"] and not tab.is_visible("Undo")
+}
+
+test "the buttons under the editor's letter offer no Undo" {
+  tab = finish(short_book)
+  tab.click(each("Write another", "Rewrite from Chapter Two"))
+  expect tab.count(css(".offer")) == 3 and not tab.is_visible("Undo")
+}
+
+test "a lent book has no Undo, and the reader's own still has it afterwards" {
+  tab = write(short_book)
+  tab.click("Rewrite from here")
+  tab.click("Your shelf")
+  tab.click(css(".spine"))
+  expect not tab.is_visible("Undo")
+  tab.click("Go to your own book")
+  tab.click("Undo")
+  expect counts(tab) == ["144", "48", "12", "1"]
+}
+
+test "a salvaged book can be rewritten and brought back, even while the storage is full" {
+  tab = open_saved(draft: `{"clues":["muddy_water","silent_night","goose"],"page":1}`)
+  tab.set_storage_full(each(false, true))
+  tab.click("Rewrite from here")
+  expect counts(tab) == ["144"]
+  tab.click("Undo")
+  expect counts(tab) == ["144", "48", "24"]
+}
+
+// The first press puts an offer under the pointer, and taking that would end the Undo.
+test "a stray double click can be undone too" {
+  tab = open_saved(draft: `{"clues":["muddy_water","silent_night","wet_galoshes"],"page":2}`)
+  tab.resize(1280, 800)
+  tab.double_click("Rewrite from here")
+  tab.click("Undo")
+  expect counts(tab) == seven_counts[..4]
+}
+
+test "Undo is one key back from where the focus goes" {
+  tab = rewritten()
+  tab.press("shift+tab")
+  expect tab.is_focused("Undo")
+  tab.press("enter")
+  expect counts(tab) == seven_counts and tab.is_focused(css("#page-title"))
+}
+
+test "on a small phone, Undo is on the screen after the press, and large enough to tap" {
+  tab = open_blank_tab()
+  tab.add_touch_screen()
+  tab.resize(340, 600)
+  tab.store(:local, "draft", `{"clues":["salt_water","wet_brogues"],"page":1}`)
+  tab.visit("/")
+  tab.tap("Rewrite from here")
+  wait(1s)
+  box = tab.bounding_box("Undo")
+  expect box.y >= 0.0 and box.y + box.height <= 600.0 and box.height >= 40.0
+  expect not tab.overflows_horizontally(css("html"))
+  tab.tap("Undo")
+  expect counts(tab) == ["144", "48", "12"]
+}
