@@ -33,12 +33,18 @@ fn is_read_in_full<T: Json + Owned>(text: Str) -> Bool {
 
 // The entries that can be read in a damaged shelf, in their order.
 pub fn readable_verdicts(text: Str) -> List<Solution> {
-  var verdicts = List<Solution>(), open_braces = List<Int>()
-  for at, byte in text.bytes {
-    if byte == '{' { open_braces.push(at) }
-    if byte == '}' and open_braces.pop() is some(from) {
-      if json.try_decode<Solution>(text[from..=at]) is some(verdict) { verdicts.push(verdict) }
-    }
+  var verdicts = List<Solution>(), unclosed = List<Text>()
+  for char in text.chars {
+    if char == '{' { unclosed.push("") }
+    if unclosed.is_empty() { continue }
+    unclosed[unclosed.size - 1].push_char(char)
+    if char != '}' { continue }
+
+    record = unclosed.remove(unclosed.size - 1)
+    if json.try_decode<Solution>(record) is some(verdict) { verdicts.push(verdict) }
+
+    // An inner record is left out of the one around it, so that nothing is read twice.
+    if not unclosed.is_empty() { unclosed[unclosed.size - 1].add("null") }
   }
 
   verdicts

@@ -48,6 +48,12 @@ test "a slip at any byte of a draft costs no earlier clue, invents none, and isn
   }
 }
 
+test "an entry is found inside deep nesting, and with a field that a later version added" {
+  entry = `{"culprit":"coot","lent":{"to":"Zoë"},"method":"otter","motive":"love"}`
+  text = `{"a":`.repeat(100_000) + entry + `}`.repeat(100_000)
+  expect readable_verdicts(text) == [Solution { culprit: :coot, method: :otter, motive: :love }]
+}
+
 test "a draft whose page can't be read opens at its last clue" {
   text = `{"clues":["salt_water","wet_brogues"],"page":"three"}`
   expect sound_draft(text) is none
