@@ -38,8 +38,9 @@ pub fn mistake_in(book: Book) -> Mistake? {
 
   chapter = try book.turning_point()
   earlier = book.clues[..chapter - 1]
-  lasting = books.first_where(other => other.goes_the_distance() and other.clues.starts_with(earlier))
-    else panic("the last chapter was in reach until the turning point")
+  lasting = books.first_where(
+    other => other.goes_the_distance() and other.clues.starts_with(earlier)
+  ) else panic("the last chapter was in reach until the turning point")
   Mistake {
     chapter,
     taken: field_left_by(book.clues[..chapter]),
