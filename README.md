@@ -26,6 +26,37 @@ Node 22.15 or later:
     stet prove          # proves the claims
     stet release        # writes the site to site/dist
 
+## The commissions
+
+A commission is the same mystery, with some things ruled out before the Inspector arrives. The game
+with nothing ruled out is the original case. **Commissions** lists all nine, and none is locked.
+
+| | Name | Ruled out | Solutions | Last chapter |
+|-|-|-|-|-|
+| 1 | A Clear Conscience | Canon Teal, the otter | 100 | Seven |
+| 2 | No Hard Feelings | Lady Heron, the ice double, revenge | 75 | Seven |
+| 3 | Nothing to Fear | Freddie Snipe, fear | 90 | Seven |
+| 4 | A Tight Fit | Lola Plover, the ice key | 100 | Eight |
+| 5 | The Silent Bugle | Colonel Coot | 120 | Eight |
+| 6 | The One That Got Away | Lady Heron, the fishing rod | 100 | Eight |
+| 7 | Without a Bang | Dr. Bittern, the ice key | 100 | Eight |
+| 8 | No Love Lost | Canon Teal, the fishing rod, love | 75 | Seven |
+
+- The Prologue and The facts say what's ruled out and why. It's never counted or accused, and the
+  summation takes it as given. A clue keeps its own words, which may mention it, but what she
+  concludes from one never does.
+- A book that reaches the last chapter wins its commission. Every commission can be won, and no book
+  runs longer. One is begun if its book in progress has a clue, or it has a book on the shelf.
+- Under the letter for a full-length book, a button opens the first of the eight that isn't won.
+- Where several offers could have lasted, the letter compares yours with the one that leaves the most
+  solutions, and then the most suspects.
+- Each has its own book in progress, its own Undo and its own part of the shelf. The trophies belong
+  to the original, and so does whatever was saved or lent before there were commissions.
+- A warning of damage says which commission it's for, and shows in all of them.
+- `?commission=3` opens the third, and `?commission=3&book=60` lends one of its books. An unknown
+  book gives a notice and your own book for that commission. An unknown commission gives a notice and
+  your own original book.
+
 ## The rules, and how they're checked
 
 The proofs are about the code in site/src/rules, and take `Clue.allows` as saying what each clue
