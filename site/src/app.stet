@@ -88,7 +88,7 @@ view Reading(book: Book) {
     <a href="?">"Go to your own book"</a>
   </p>
   <Spread
-    story={Story.replay(book.clues)}
+    story={Story.replay(:original, book.clues)}
     page_number={@page_number}
     is_own={false}
     on.turn={@page_number = value}

@@ -25,7 +25,7 @@ live draft = match @text_to_salvage {
   none => @saved_draft.value
 }
 
-pub live story = @draft.story()
+pub live story = @draft.story(:original)
 pub live page_number = @draft.page
 
 pub live shelf = match @shelf_damage.text {
@@ -49,7 +49,7 @@ pub fn turn_to(page: Int) { change_draft(it => it.page = page) }
 
 pub fn choose(clue: Clue) {
   shown = copy @story.clues
-  change_draft(it => it.choose(shown, clue))
+  change_draft(it => it.choose(:original, shown, clue))
 }
 
 // The rewrite that Undo would take back. It isn't saved, so a reload ends the offer.
@@ -57,7 +57,7 @@ pub var undoable: Rewrite? = none
 
 pub fn rewrite_from(chapter: Int, offers_undo: Bool) {
   shown = copy @story.clues
-  rewrite = change_draft(it => it.rewrite_from(shown, chapter))
+  rewrite = change_draft(it => it.rewrite_from(:original, shown, chapter))
   if offers_undo { @undoable = rewrite }
 }
 

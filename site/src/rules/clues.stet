@@ -1,4 +1,5 @@
 // What the detective can look into, what she can find, and which solutions each finding allows.
+import ./commission { Commission }
 import ./solutions { Guest, Method, Motive, Solution, all_solutions }
 
 // When two inquiries are equally good, the detective makes the one that comes first here.
@@ -167,28 +168,34 @@ pub fn all_allow(clues: [Clue], solution: Solution) -> Bool {
   clues.all(clue => clue.allows(solution))
 }
 
-// Whether the list has each solution that fits the clues once, and no other. Its size is then the
-// exact count.
-pub spec fn is_exactly_left(standing: [Solution], clues: [Clue]) -> Bool {
+// Whether neither the commission nor any of the clues rules the solution out.
+pub spec fn fits(commission: Commission, clues: [Clue], solution: Solution) -> Bool {
+  commission.allows(solution) and all_allow(clues, solution)
+}
+
+// Whether the list has each solution that fits once, and no other. Its size is then the exact
+// count.
+pub spec fn is_exactly_left(standing: [Solution], commission: Commission, clues: [Clue]) -> Bool {
   every solution: Solution {
-    standing.count(other => other == solution) == if all_allow(clues, solution) { 1 } else { 0 }
+    standing.count(other => other == solution)
+      == if fits(commission, clues, solution) { 1 } else { 0 }
   }
 }
 
-// The solutions that fit the clues, in the board's order.
-pub spec fn fitting(clues: [Clue]) -> [Solution] {
-  latest = clues.last() else return all_solutions
-  fitting(clues[..clues.size - 1]).filter(solution => latest.allows(solution))
+// The solutions that fit the commission and the clues, in the board's order.
+pub spec fn fitting(commission: Commission, clues: [Clue]) -> [Solution] {
+  latest = clues.last() else return all_solutions.filter(solution => commission.allows(solution))
+  fitting(commission, clues[..clues.size - 1]).filter(solution => latest.allows(solution))
 }
 
 // The solutions that these clues leave standing.
-pub fn left_by(clues: [Clue]) -> List<Solution> {
-  claim is_exactly_left(result, clues)
-  claim result == fitting(clues)
+pub fn left_by(commission: Commission, clues: [Clue]) -> List<Solution> {
+  claim is_exactly_left(result, commission, clues)
+  claim result == fitting(commission, clues)
 
-  var standing = all_solutions
+  var standing = all_solutions.filter(solution => commission.allows(solution))
   for at, clue in clues {
-    invariant is_exactly_left(standing, clues[..at])
+    invariant is_exactly_left(standing, commission, clues[..at])
 
     standing = narrowed(standing, clue)
   }

@@ -1,9 +1,9 @@
 import ./clues { left_by }
 
 test "she begins by tasting the water, which divides the solutions in three" {
-  expect best_inquiry(left_by([])) == :water
-  expect worst_case(:water, left_by([])) == 48
-  expect worst_case(:boots, left_by([])) == 72
+  expect best_inquiry(left_by(:original, [])) == :water
+  expect worst_case(:water, left_by(:original, [])) == 48
+  expect worst_case(:boots, left_by(:original, [])) == 72
 }
 
 test "she prefers three ways to two when the worst result is the same" {

@@ -1,6 +1,7 @@
 // The reader's book in progress, and the page that it's open at. This is what the browser saves.
 import json { Json }
 import ./clues { Clue }
+import ./commission { Commission }
 import ./story { Story, can_follow, is_playable }
 
 // Page 0 is the prologue, and page n is chapter n. The page after the last clue is the chapter
@@ -24,32 +25,33 @@ pub fn page_of(story: Story, number: Int) -> Page {
 }
 
 // What was saved may have been edited by hand, so the clues are only ever used by replaying them.
+// A draft doesn't say which commission it's for, since each has its own place to be saved.
 pub data Draft { clues: List<Clue> = [], page: Int = 0 }
 pub Draft is Json
 
-pub fn Draft.story(self) -> Story {
-  claim @clues.starts_with(result.clues)
+pub fn Draft.story(self, commission: Commission) -> Story {
+  claim result.commission == commission and @clues.starts_with(result.clues)
   claim if result.clues.size < @clues.size {
-    not can_follow(result.clues, @clues[result.clues.size])
+    not can_follow(commission, result.clues, @clues[result.clues.size])
   }
 
-  claim if is_playable(@clues) { result.clues == @clues }
+  claim if is_playable(commission, @clues) { result.clues == @clues }
 
-  Story.replay(@clues)
+  Story.replay(commission, @clues)
 }
 
 // A tab that has been asleep may show an older book than the one that's saved. So choosing and
 // rewriting are given the clues that the reader was shown, and leave any other book as it is.
 
 // Ends the unwritten chapter with this clue, if it's on offer.
-pub fn Draft.choose(edit self, shown: [Clue], clue: Clue) {
-  claim if (old @story()).clues == shown and can_follow(shown, clue) {
-    @clues == shown + [clue] and @page == @clues.size and is_playable(@clues)
+pub fn Draft.choose(edit self, commission: Commission, shown: [Clue], clue: Clue) {
+  claim if (old @story(commission)).clues == shown and can_follow(commission, shown, clue) {
+    @clues == shown + [clue] and @page == @clues.size and is_playable(commission, @clues)
   } else {
     identical(self, old self)
   }
 
-  var story = @story()
+  var story = @story(commission)
   if story.clues != shown { return }
   if story.supply(clue) { self = Draft { clues: story.clues, page: story.clues.size } }
 }
@@ -59,16 +61,21 @@ pub type Rewrite { pub readonly earlier: Draft, pub readonly kept: List<Clue> }
   claim @earlier.clues.starts_with(@kept)
 
 // Takes back this chapter's clue, and all that came after it. Gives none if it left the book alone.
-pub fn Draft.rewrite_from(edit self, shown: [Clue], chapter: Int) -> Rewrite? {
+pub fn Draft.rewrite_from(
+  edit self,
+  commission: Commission,
+  shown: [Clue],
+  chapter: Int,
+) -> Rewrite? {
   require chapter >= 1
-  claim (result is not none) == ((old @story()).clues == shown)
+  claim (result is not none) == ((old @story(commission)).clues == shown)
   claim if result is some(rewrite) {
     rewrite.earlier.clues == old @clues
       and rewrite.earlier.page == chapter
       and rewrite.kept == @clues
   }
 
-  claim if (old @story()).clues == shown {
+  claim if (old @story(commission)).clues == shown {
     (old @clues).starts_with(@clues)
       and @clues.size == min(chapter - 1, old @clues.size)
       and @page == chapter
@@ -76,7 +83,7 @@ pub fn Draft.rewrite_from(edit self, shown: [Clue], chapter: Int) -> Rewrite? {
     identical(self, old self)
   }
 
-  if @story().clues != shown { return none }
+  if @story(commission).clues != shown { return none }
   earlier = Draft { clues: @clues, page: chapter }
   @clues.truncate(chapter - 1)
   @page = chapter
@@ -95,20 +102,20 @@ pub fn Draft.undo(edit self, rewrite: Rewrite) {
 
 test "choosing a clue opens the draft at the chapter that it ends" {
   var draft = Draft { page: 1 }
-  expect page_of(draft.story(), draft.page) == :unwritten(1)
-  draft.choose([], :salt_water)
-  expect page_of(draft.story(), draft.page) == :written(1)
+  expect page_of(draft.story(:original), draft.page) == :unwritten(1)
+  draft.choose(:original, [], :salt_water)
+  expect page_of(draft.story(:original), draft.page) == :written(1)
 
   // A second press finds that the first chapter is over.
-  draft.choose([:salt_water], :salt_water)
+  draft.choose(:original, [:salt_water], :salt_water)
   expect draft == Draft { clues: [:salt_water], page: 1 }
 
-  _ = draft.rewrite_from([:salt_water], 1)
+  _ = draft.rewrite_from(:original, [:salt_water], 1)
   expect draft == Draft { page: 1 }
 }
 
 test "a damaged draft opens at a page that exists" {
   draft = Draft { clues: [:salt_water, :salt_water, :ash], page: 99 }
-  expect page_of(draft.story(), draft.page) == :unwritten(2)
-  expect page_of(draft.story(), -5) == :prologue
+  expect page_of(draft.story(:original), draft.page) == :unwritten(2)
+  expect page_of(draft.story(:original), -5) == :prologue
 }

@@ -1,38 +1,43 @@
-// The proof that no story runs past the last chapter. The build searches every story, and the
-// search's claim says what its answer means.
+// The proof that no story runs past its commission's last chapter. The build searches every story,
+// and the search's claim says what its answer means.
 import ./clues { Clue, fitting }
-import ./library { last_chapter }
+import ./commission { Commission }
 import ./story { Story, can_follow, is_playable }
 
 // Whatever the reader chooses, the case is closed by the end of the last chapter.
 pub proof fn ends_in_time(story: Story) {
-  claim story.clues.size <= last_chapter
-  claim if story.clues.size == last_chapter { story.is_closed() }
+  claim story.clues.size <= story.commission.last_chapter
+  claim if story.clues.size == story.commission.last_chapter { story.is_closed() }
 
-  if story.clues.size < last_chapter { return }
-  closed_by_last_chapter(story.clues)
+  if story.clues.size < story.commission.last_chapter { return }
+  closed_by_last_chapter(story.commission, story.clues)
 }
 
-proof fn closed_by_last_chapter(clues: [Clue]) {
-  require is_playable(clues) and clues.size >= last_chapter
-  claim clues.size == last_chapter and fitting(clues).size == 1
+proof fn closed_by_last_chapter(commission: Commission, clues: [Clue]) {
+  require is_playable(commission, clues) and clues.size >= commission.last_chapter
+  claim clues.size == commission.last_chapter and fitting(commission, clues).size == 1
 
-  stays_in_time(clues, last_chapter)
-  if clues.size > last_chapter { prove can_follow(clues[..last_chapter], clues[last_chapter]) }
+  last_chapter = commission.last_chapter
+  stays_in_time(commission, clues, last_chapter)
+  if clues.size > last_chapter {
+    prove can_follow(commission, clues[..last_chapter], clues[last_chapter])
+  }
 }
 
 // Every story that goes on from these clues is closed within this many more chapters.
-spec fn closes_within(clues: [Clue], chapters: Int) -> Bool {
-  claim if result and chapters == 0 { fitting(clues).size == 1 }
+spec fn closes_within(commission: Commission, clues: [Clue], chapters: Int) -> Bool {
+  claim if result and chapters == 0 { fitting(commission, clues).size == 1 }
 
-  if chapters <= 0 { return fitting(clues).size == 1 }
+  if chapters <= 0 { return fitting(commission, clues).size == 1 }
   every clue: Clue {
-    if can_follow(clues, clue) { closes_within(clues + [clue], chapters - 1) }
+    if can_follow(commission, clues, clue) {
+      closes_within(commission, clues + [clue], chapters - 1)
+    }
   }
 }
 
 fn always_closes(story: Story, chapters: u8) -> Bool {
-  claim if result { closes_within(story.clues, chapters) }
+  claim if result { closes_within(story.commission, story.clues, chapters) }
 
   if chapters == 0 { return story.is_closed() }
   for offer in story.offers() {
@@ -46,17 +51,22 @@ fn always_closes(story: Story, chapters: u8) -> Bool {
 
 // A proof sees a constant's value, and not the call that made it. So the type says what it means.
 type Search { has_passed: Bool }
-  claim if @has_passed { closes_within([], last_chapter) }
+  claim if @has_passed {
+    every commission: Commission { closes_within(commission, [], commission.last_chapter) }
+  }
 
-const search: Search = Search { has_passed: always_closes(Story(), last_chapter) }
+const search: Search = Search {
+  has_passed: Commission.all.all(it => always_closes(Story(it), it.last_chapter)),
+}
 
-proof fn stays_in_time(clues: [Clue], written: Int) {
-  require is_playable(clues) and 0 <= written <= min(clues.size, last_chapter)
-  claim closes_within(clues[..written], last_chapter - written)
+proof fn stays_in_time(commission: Commission, clues: [Clue], written: Int) {
+  require is_playable(commission, clues)
+    and 0 <= written <= min(clues.size, commission.last_chapter)
+  claim closes_within(commission, clues[..written], commission.last_chapter - written)
 
   prove search.has_passed
 
   if written == 0 { return }
-  stays_in_time(clues, written - 1)
-  prove can_follow(clues[..written - 1], clues[written - 1])
+  stays_in_time(commission, clues, written - 1)
+  prove can_follow(commission, clues[..written - 1], clues[written - 1])
 }

@@ -13,7 +13,7 @@ pub const books: List<Book> = write_every_book()
 
 fn write_every_book() -> List<Book> {
   var written = List<Book>()
-  write_endings(Story(), edit written)
+  write_endings(Story(:original), edit written)
   written
 }
 

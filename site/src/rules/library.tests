@@ -4,7 +4,7 @@ import ./solutions { Guest }
 fn longest_by_search(story: Story) -> Int {
   var longest: Int = story.clues.size
   for offer in story.offers() {
-    longest = max(longest, longest_by_search(Story.replay(story.clues + [offer.clue])))
+    longest = max(longest, longest_by_search(Story.replay(:original, story.clues + [offer.clue])))
   }
 
   expect reach(story.clues) == longest
@@ -12,11 +12,13 @@ fn longest_by_search(story: Story) -> Int {
 }
 
 test "no story outlasts the last chapter, and reach is right in every position" {
-  expect longest_by_search(Story()) == last_chapter
+  expect longest_by_search(Story(:original)) == last_chapter
 }
 
 test "each book's clues lead to its own verdict" {
-  for book in books { expect Story.replay(book.clues).verdict() == book.verdict }
+  for book in books {
+    expect Story.replay(:original, book.clues).verdict() == book.verdict
+  }
 }
 
 test "every guest can be unmasked in the last chapter" {
@@ -25,7 +27,7 @@ test "every guest can be unmasked in the last chapter" {
 }
 
 test "no taste of the water loses the game at once" {
-  for offer in Story().offers() { expect reach([offer.clue]) == last_chapter }
+  for offer in Story(:original).offers() { expect reach([offer.clue]) == last_chapter }
 }
 
 test "every clue is in some book" {
@@ -53,7 +55,10 @@ fn greedy_chance(story: Story) -> F64 {
   }
 
   tied = offers.filter(offer => offer.count == largest)
-  tied.sum(offer => greedy_chance(Story.replay(story.clues + [offer.clue]))) / F64(tied.size)
+  tied.sum(offer => greedy_chance(Story.replay(:original, story.clues + [offer.clue])))
+    / F64(tied.size)
 }
 
-test "always taking the largest number usually falls short" { expect greedy_chance(Story()) < 0.3 }
+test "always taking the largest number usually falls short" {
+  expect greedy_chance(Story(:original)) < 0.3
+}

@@ -8,14 +8,15 @@ import ./tally { in_play }
 pub data Field { solutions: Size, suspects: Size }
 
 spec fn is_left_by(field: Field, clues: [Clue]) -> Bool {
-  field.solutions == fitting(clues).size
-    and field.suspects == Guest.all.count(guest => fitting(clues).any(it => it.culprit == guest))
+  field.solutions == fitting(:original, clues).size
+    and field.suspects
+      == Guest.all.count(guest => fitting(:original, clues).any(it => it.culprit == guest))
 }
 
 fn field_left_by(clues: [Clue]) -> Field {
   claim is_left_by(result, clues)
 
-  standing = left_by(clues)
+  standing = left_by(:original, clues)
   Field { solutions: standing.size, suspects: in_play(standing).guests.size }
 }
 

@@ -17,11 +17,11 @@ pub fn sound_shelf(text: Str) -> Shelf? {
 // Gives none if any of the text is damaged. A clue that couldn't have been chosen counts as damage.
 pub fn sound_draft(text: Str) -> Draft? {
   // No clue is dropped from a draft that passes as sound.
-  claim if result is some(draft) { is_playable(draft.clues) }
+  claim if result is some(draft) { is_playable(:original, draft.clues) }
 
   draft = try json.try_decode<Draft>(text)
   if draft.clues.is_empty() and not is_read_in_full<Draft>(text) { return none }
-  if draft.story().clues != draft.clues { return none }
+  if draft.story(:original).clues != draft.clues { return none }
   draft
 }
 
@@ -52,7 +52,7 @@ pub fn readable_verdicts(text: Str) -> List<Solution> {
 
 // The clues of a damaged draft, up to the first that can't be read or couldn't have been chosen.
 pub fn readable_clues(text: Str) -> List<Clue> {
-  claim is_playable(result)
+  claim is_playable(:original, result)
 
   var clues = List<Clue>(), rest: Str = text.cut('[').1 else ""
   while rest.cut('"') is (gap, some(quoted)) {
@@ -62,7 +62,7 @@ pub fn readable_clues(text: Str) -> List<Clue> {
     rest = after else break
   }
 
-  Story.replay(clues).clues
+  Story.replay(:original, clues).clues
 }
 
 fn readable_page(text: Str) -> Int? {

@@ -1,5 +1,6 @@
 // The detective's closing argument: which clues she cites, in what order, and what each rules out.
-import ./clues { Clue, all_allow, is_false_witness, left_by }
+import ./clues { Clue, all_allow, fits, is_false_witness, left_by }
+import ./commission { Commission }
 import ./solutions { Solution }
 import ./story { Story }
 
@@ -11,8 +12,8 @@ pub fn sum_up(story: Story) -> Summation? {
   claim terminates
   claim (result is not none) == story.is_closed()
 
-  // The verdict agrees with every clue.
-  claim if result is some(it) { all_allow(story.clues, it.verdict) }
+  // The verdict agrees with the commission, and with every clue.
+  claim if result is some(it) { fits(story.commission, story.clues, it.verdict) }
 
   // She mentions every one of the reader's clues, and no other.
   claim if result is some(it) {
@@ -21,12 +22,13 @@ pub fn sum_up(story: Story) -> Summation? {
     }
   }
 
-  // She needs no new fact, since the clues that she cites leave no other solution.
-  claim if result is some(it) { settles(it.cited, it.verdict) }
+  // She needs no new fact, since the clues that she cites leave no other solution in the
+  // commission.
+  claim if result is some(it) { settles(story.commission, it.cited, it.verdict) }
 
   // She needs each clue that she cites, so no red herring is passed off as part of her argument.
   claim if result is some(it) {
-    every clue in it.cited { is_needed(clue, it.cited, it.verdict) }
+    every clue in it.cited { is_needed(clue, story.commission, it.cited, it.verdict) }
   }
 
   // She doesn't argue from a clue that she has set aside.
@@ -35,19 +37,19 @@ pub fn sum_up(story: Story) -> Summation? {
   }
 
   verdict = try story.verdict()
-  needed = without_red_herrings(story.clues, verdict)
+  needed = without_red_herrings(story.commission, story.clues, verdict)
   cited = needed.sorted_by(clue => suspense(clue, verdict))
   Summation { verdict, cited, red_herrings: story.clues.filter(clue => not needed.has(clue)) }
 }
 
 // The chapter in which the thief told her something that the verdict shows to be false.
 pub fn chapter_of_lie(clues: [Clue], verdict: Solution) -> Int? {
-  spec fits = all_allow(clues, verdict)
-  claim if fits {
+  spec agrees = all_allow(clues, verdict)
+  claim if agrees {
     (result is not none) == any clue in clues { is_false_witness(clue, verdict) }
   }
 
-  claim if fits and result is some(chapter) {
+  claim if agrees and result is some(chapter) {
     1 <= chapter <= clues.size
       and is_false_witness(clues[chapter - 1], verdict)
       and clues[chapter - 1].inquiry.witness == verdict.culprit
@@ -56,31 +58,37 @@ pub fn chapter_of_lie(clues: [Clue], verdict: Solution) -> Int? {
   1 + try clues.find_where(clue => clue.is_lie(verdict))
 }
 
-spec fn settles(clues: [Clue], verdict: Solution) -> Bool {
+spec fn settles(commission: Commission, clues: [Clue], verdict: Solution) -> Bool {
   every solution: Solution {
-    if all_allow(clues, solution) { solution == verdict }
+    if fits(commission, clues, solution) { solution == verdict }
   }
 }
 
 // Without this clue, the others would leave another solution.
-spec fn is_needed(clue: Clue, clues: [Clue], verdict: Solution) -> Bool {
+spec fn is_needed(clue: Clue, commission: Commission, clues: [Clue], verdict: Solution) -> Bool {
   any solution: Solution {
-    solution != verdict and every other in clues { other == clue or other.allows(solution) }
+    solution != verdict
+      and commission.allows(solution)
+      and every other in clues { other == clue or other.allows(solution) }
   }
 }
 
 // Drops each clue that the others can do without, beginning with the latest.
-fn without_red_herrings(clues: [Clue], verdict: Solution) -> List<Clue> {
-  proved require settles(clues, verdict)
-  claim settles(result, verdict)
-  claim every clue in result { clues.has(clue) and is_needed(clue, result, verdict) }
+fn without_red_herrings(commission: Commission, clues: [Clue], verdict: Solution) -> List<Clue> {
+  proved require settles(commission, clues, verdict)
+  claim settles(commission, result, verdict)
+  claim every clue in result {
+    clues.has(clue) and is_needed(clue, commission, result, verdict)
+  }
 
   var needed: List<Clue> = clues
   for at, clue in reverse clues {
-    invariant every kept in needed { clues[..at].has(kept) or is_needed(kept, needed, verdict) }
+    invariant every kept in needed {
+      clues[..at].has(kept) or is_needed(kept, commission, needed, verdict)
+    }
 
     others = needed.filter(other => other != clue)
-    if left_by(others).all(solution => solution == verdict) { needed = others }
+    if left_by(commission, others).all(solution => solution == verdict) { needed = others }
   }
 
   needed

@@ -3,6 +3,7 @@
 import ../art/emblems { MethodSign, Suit, SuitIcon }
 import ../art/people { Cameo }
 import ../rules/clues { Clue, left_by }
+import ../rules/commission { Commission }
 import ../rules/solutions { Guest, Method, Motive, Solution, all_solutions }
 import ../rules/tally { Tally, in_play }
 import ../words/cast
@@ -17,11 +18,16 @@ const board_height = top_margin + 6 * row_height + 4
 
 // With `shows_strokes`, what the last clue ruled out is crossed through. `preview` is a clue that
 // the reader is thinking of choosing.
-pub view Board(clues: [Clue], shows_strokes: Bool, preview: Clue?) {
+pub view Board(commission: Commission, clues: [Clue], shows_strokes: Bool, preview: Clue?) {
   var subject: Subject? = none
 
-  live standing = left_by(clues)
-  live earlier = if shows_strokes { left_by(clues[..clues.size - 1]) } else { @standing }
+  live standing = left_by(commission, clues)
+  live earlier = if shows_strokes {
+    left_by(commission, clues[..clues.size - 1])
+  } else {
+    @standing
+  }
+
   live tally = in_play(@standing)
 
   <section class="board" aria-label="The board">

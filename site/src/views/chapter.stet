@@ -1,6 +1,7 @@
 // The pages that lead up to the summation.
 import icons { Icon }
 import ../rules/clues { Clue, Inquiry, left_by }
+import ../rules/commission { Commission }
 import ../rules/library { last_chapter, reach }
 import ../rules/story { Story }
 import ../rules/tally { ruled_out }
@@ -74,10 +75,10 @@ pub view UnwrittenChapter(story: Story, on.consider: Clue?, on.choose: Clue) {
 }
 
 // The chapter that ends with the last of these clues.
-pub view WrittenChapter(clues: [Clue], is_own: Bool, on.next, on.rewrite) {
+pub view WrittenChapter(commission: Commission, clues: [Clue], is_own: Bool, on.next, on.rewrite) {
   clue = clues.last() else panic("a written chapter has a clue")
-  standing = left_by(clues)
-  lost = ruled_out(left_by(clues[..clues.size - 1]), standing)
+  standing = left_by(commission, clues)
+  lost = ruled_out(left_by(commission, clues[..clues.size - 1]), standing)
   words = finding(clue)
 
   <Opening chapter={clues.size} inquiry={clue.inquiry}/>

@@ -12,7 +12,7 @@ pub view Contents(story: Story, page: Page, on.turn: Int) {
   <nav aria-label="Contents">
     <Tab label="Prologue" is_current={page == :prologue} on.click={on.turn(0)}>
       <small>"Start"</small>
-      <b>"{left_by([]).size}"</b>
+      <b>"{left_by(story.commission, []).size}"</b>
     </Tab>
     for chapter in 1..=last_chapter {
       exists =
@@ -25,7 +25,7 @@ pub view Contents(story: Story, page: Page, on.turn: Int) {
       >
         <small>"Ch. {chapter}"</small>
         if chapter <= written {
-          <b>"{left_by(story.clues[..chapter]).size}"</b>
+          <b>"{left_by(story.commission, story.clues[..chapter]).size}"</b>
         } else if chapter == last_chapter {
           <span><Icon name={icons.star}/></span>
         } else {

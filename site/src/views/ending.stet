@@ -1,6 +1,7 @@
 // The summation. Every fact in it is quoted from a chapter, or from the facts of the case.
 import ../art/lineup { Lineup }
 import ../rules/clues { Clue, left_by }
+import ../rules/commission { Commission }
 import ../rules/solutions { Solution }
 import ../rules/story { Story }
 import ../rules/summation { sum_up }
@@ -20,7 +21,7 @@ pub view Ending(story: Story, on.follow: List<Clue>?) {
   <Lineup culprit={culprit}/>
   <PageTitle kicker="The Summation" title={closing.title(story.clues)}/>
   <p class="prose">
-    "“There were {left_by([]).size} ways in which this might have happened,” said Inspector Dowse. "
+    "“There were {left_by(story.commission, []).size} ways in which this might have happened,” said Inspector Dowse. "
     "“I shall tell you nothing that you do not already know.”"
   </p>
   <RedHerrings herrings={summation.red_herrings} story={story}/>
@@ -34,6 +35,7 @@ pub view Ending(story: Story, on.follow: List<Clue>?) {
         on.blur={on.follow(none)}
       >
         <Step
+          commission={story.commission}
           chapter={chapter_of(clue, story)}
           argument={cited[..=at]}
           verdict={summation.verdict}
@@ -70,10 +72,10 @@ view RedHerrings(herrings: [Clue], story: Story) {
 }
 
 // The last clue of `argument`, and what it adds to those before it.
-view Step(chapter: Int, argument: [Clue], verdict: Solution) {
+view Step(commission: Commission, chapter: Int, argument: [Clue], verdict: Solution) {
   clue = argument.last() else panic("a step has a clue")
   earlier = argument[..argument.size - 1]
-  left = left_by(argument)
+  left = left_by(commission, argument)
 
   <span class="chapter">"Ch. {chapter}"</span>
   <p>
@@ -82,7 +84,7 @@ view Step(chapter: Int, argument: [Clue], verdict: Solution) {
     <strong class="quoted">{finding(clue).fact}</strong>
     " "
     <span class="quoted">{finding(clue).meaning}</span>
-    inference = consequence(ruled_out(left_by(earlier), left))
+    inference = consequence(ruled_out(left_by(commission, earlier), left))
     if not inference.is_empty() { " " <em>{inference}</em> }
     "”"
   </p>

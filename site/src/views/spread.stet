@@ -77,6 +77,7 @@ pub view Spread(story: Story, page_number: Int, is_own: Bool, on.turn: Int) {
           />
           :written(chapter) => <WrittenChapter
             key={chapter}
+            commission={story.commission}
             clues={@known}
             is_own={is_own}
             on.next={turn_to(chapter + 1)}
@@ -101,6 +102,7 @@ pub view Spread(story: Story, page_number: Int, is_own: Bool, on.turn: Int) {
     </div>
     <div class="easel">
       <Board
+        commission={story.commission}
         clues={@argument else @known}
         shows_strokes={@argument is not none or @page is :written(_)}
         preview={@preview}

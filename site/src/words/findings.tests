@@ -10,7 +10,7 @@ test "no two clues are worded alike" {
 test "a clue calls its witness innocent, or the thief, just when it proves that" {
   clue = each(Clue.all)
   witness = clue.inquiry.witness else return
-  suspects = in_play(left_by([clue])).guests
+  suspects = in_play(left_by(:original, [clue])).guests
   meaning = finding(clue).meaning.lower_ascii()
   expect (meaning.starts_with("he is innocent") or meaning.starts_with("she is innocent"))
     == not suspects.has(witness)
@@ -64,7 +64,7 @@ test "a witness has an alibi just when cleared, and only an unsupported word can
   clue = each(Clue.all)
   witness = clue.inquiry.witness else return
   fact = finding(clue).fact
-  left = left_by([clue])
+  left = left_by(:original, [clue])
   expect fact.starts_with(cast.name(witness))
   expect fact.contains(" had an alibi") == left.all(it => it.culprit != witness)
   expect fact.contains(" let something slip") == left.all(it => it.culprit == witness)
@@ -82,7 +82,7 @@ const denials_of_the_facts = [
 test "no witness who may be innocent denies what The facts say of every guest" {
   clue = each(Clue.all)
   witness = clue.inquiry.witness else return
-  if in_play(left_by([clue])).guests == [witness] { return }
+  if in_play(left_by(:original, [clue])).guests == [witness] { return }
 
   // The opening has the question, which a passage may answer with just a no.
   words = "{opening(clue.inquiry).text} {finding(clue).fact} {finding(clue).passage}"

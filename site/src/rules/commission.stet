@@ -1,0 +1,20 @@
+// The editor's commissions. Each is the same mystery, with some things ruled out from the start.
+import ./solutions { Guest, Method, Motive, Solution }
+
+// The guest, the method and the motive are those that are ruled out. No story runs longer than the
+// last chapter, and the reader's aim is to write one that runs that long.
+pub table Commission | guest: Guest? | method: Method? | motive: Motive? | last_chapter: u8 {
+  original           | none          | none            | none            | 8
+  first              | :teal         | :otter          | none            | 7
+  second             | :heron        | :ice_double     | :revenge        | 7
+  third              | :snipe        | none            | :fear           | 7
+  fourth             | :plover       | :ice_key        | none            | 8
+  fifth              | :coot         | none            | none            | 8
+  sixth              | :heron        | :fishing_rod    | none            | 8
+  seventh            | :bittern      | :ice_key        | none            | 8
+  eighth             | :teal         | :fishing_rod    | :love           | 7
+}
+
+pub fn Commission.allows(self, solution: Solution) -> Bool {
+  @guest != solution.culprit and @method != solution.method and @motive != solution.motive
+}
