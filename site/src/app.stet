@@ -21,7 +21,11 @@ view Page() {
 
   // An address such as ?book=64 opens a finished book, and leaves the reader's own as it is.
   live requested = router.query("book")
-  live borrowed = if @requested?.to_int() is some(number) { numbered(number) } else { none }
+  live borrowed = if @requested?.to_int() is some(number) {
+    numbered(:original, number)
+  } else {
+    none
+  }
 
   <div class="light" id="top">
     <CameoShape/>

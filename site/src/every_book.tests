@@ -29,7 +29,7 @@ test "in every book, each count is as offered, and the summation quotes only wha
 
   tab.click("Your shelf")
   expect tab.has_text(css(".total"), "You have written 144 of the 144 possible books.")
-  expect tab.count(css(".spine.gilt")) == lent_books.count(book => book.clues.size == 8)
+  expect tab.count(css(".spine.gilt")) == lent_books[..144].count(book => book.clues.size == 8)
   expect tab.texts(css("figcaption")) == ["Unmasked in the last chapter: 6 of 6"]
 }
 
@@ -64,7 +64,7 @@ fn finish_every_book(tab: BrowserTab, earlier: [Clue], shown: Str) -> Int {
 }
 
 fn beginning_with(clues: [Clue]) -> List<Book> {
-  lent_books.filter(book => book.clues.starts_with(clues))
+  lent_books[..144].filter(book => book.clues.starts_with(clues))
 }
 
 fn longest(clues: [Clue]) -> Int {
@@ -183,6 +183,6 @@ fn field(books: [Book]) -> Text {
 }
 
 test "the letters that the page is held to give the three pieces of advice 97, 27 and 12 times" {
-  letters = lent_books.filter(book => book.clues.size < 8).map(rejection)
+  letters = lent_books[..144].filter(book => book.clues.size < 8).map(rejection)
   expect advice.map(piece => letters.count(letter => letter.ends_with(piece))) == [97, 27, 12]
 }

@@ -48,7 +48,7 @@ pub fn expect_marks(tab: BrowserTab, standing: [Solution]) {
 
 // Only the choice of clues to cite, which is proved, is taken from the page's own code.
 fn script(book: Book) -> Text {
-  summation = sum_up(Story.replay(:original, book.clues)) else panic("the book is finished")
+  summation = sum_up(Story.replay(book.commission, book.clues)) else panic("the book is finished")
   (cited, herrings) = (summation.cited, summation.red_herrings)
   var lines: List<Text> = [
     "The Summation The Case of the {finding(book.clues[book.clues.size - 1]).subject}",

@@ -1,25 +1,25 @@
 // Every book that can be written. The detective always makes the same choice in the same position,
-// so each solution is the end of exactly one story.
+// so each of a commission's solutions is the end of exactly one of its stories.
 import ./clues { Clue }
+import ./commission { Commission }
 import ./solutions { Solution }
 import ./story { Story }
 
-// No story runs longer than this, and the reader's aim is to write one that runs this long.
-pub const last_chapter = 8
+// Each commission's books are numbered from 1.
+pub data Book { commission: Commission, number: Int, verdict: Solution, clues: List<Clue> }
 
-pub data Book { key number: Int, verdict: Solution, clues: List<Clue> }
+pub const books: List<Book> = Commission.all.flat_map(write_every_book)
 
-pub const books: List<Book> = write_every_book()
-
-fn write_every_book() -> List<Book> {
+fn write_every_book(commission: Commission) -> List<Book> {
   var written = List<Book>()
-  write_endings(Story(:original), edit written)
+  write_endings(Story(commission), edit written)
   written
 }
 
 fn write_endings(story: Story, edit written: List<Book>) {
   if story.verdict() is some(verdict) {
-    written.push(Book { number: written.size + 1, verdict, clues: story.clues })
+    number = written.size + 1
+    written.push(Book { commission: story.commission, number, verdict, clues: story.clues })
   }
 
   for offer in story.offers() {
@@ -29,34 +29,49 @@ fn write_endings(story: Story, edit written: List<Book>) {
   }
 }
 
-claim every solution: Solution { books.count(book => book.verdict == solution) == 1 }
-claim every book in books { book.clues.size <= last_chapter }
-
-pub fn numbered(number: Int) -> Book? {
-  claim (result is none) == not books.any(book => book.number == number)
-  claim if result is some(book) { books.has(book) and book.number == number }
-
-  books.first_where(book => book.number == number)
+claim every commission: Commission {
+  every solution: Solution {
+    books.count(book => book.commission == commission and book.verdict == solution)
+      == if commission.allows(solution) { 1 } else { 0 }
+  }
 }
 
-pub fn ending_in(verdict: Solution) -> Book {
-  claim books.has(result) and result.verdict == verdict
+claim every book in books { book.clues.size <= book.commission.last_chapter }
 
-  books.first_where(book => book.verdict == verdict) else panic("every solution has a book")
+pub fn numbered(commission: Commission, number: Int) -> Book? {
+  claim (result is none)
+    == not books.any(book => book.commission == commission and book.number == number)
+  claim if result is some(book) {
+    books.has(book) and book.commission == commission and book.number == number
+  }
+
+  books.first_where(book => book.commission == commission and book.number == number)
 }
 
-pub fn Book.goes_the_distance(self) -> Bool { @clues.size == last_chapter }
+pub fn ending_in(commission: Commission, verdict: Solution) -> Book {
+  require commission.allows(verdict)
+  claim books.has(result) and result.commission == commission and result.verdict == verdict
+
+  books.first_where(book => book.commission == commission and book.verdict == verdict)
+    else panic("every solution that a commission allows has a book")
+}
+
+pub fn Book.goes_the_distance(self) -> Bool { @clues.size == @commission.last_chapter }
+
+pub fn Book.begins(self, commission: Commission, clues: [Clue]) -> Bool {
+  @commission == commission and @clues.starts_with(clues)
+}
 
 // The most chapters that a story can have, if it begins with these clues.
-pub fn reach(clues: [Clue]) -> Size {
-  continuations = books.filter(book => book.clues.starts_with(clues))
+pub fn reach(commission: Commission, clues: [Clue]) -> Size {
+  continuations = books.filter(book => book.begins(commission, clues))
   continuations.map(book => book.clues.size).max() else panic("no story begins that way")
 }
 
 // The chapter whose clue put the last chapter out of reach, if one did.
 pub fn Book.turning_point(self) -> Int? {
   for chapter in 1..=@clues.size {
-    if reach(@clues[..chapter]) < last_chapter { return chapter }
+    if reach(@commission, @clues[..chapter]) < @commission.last_chapter { return chapter }
   }
 
   none

@@ -1,5 +1,6 @@
 // Where a short book went wrong, and what the reader can learn from it.
 import ./clues { Clue, fitting, left_by }
+import ./commission { Commission }
 import ./library { Book, books }
 import ./solutions { Guest }
 import ./tally { in_play }
@@ -7,16 +8,16 @@ import ./tally { in_play }
 // How much of the case is still open.
 pub data Field { solutions: Size, suspects: Size }
 
-spec fn is_left_by(field: Field, clues: [Clue]) -> Bool {
-  field.solutions == fitting(:original, clues).size
+spec fn is_left_by(field: Field, commission: Commission, clues: [Clue]) -> Bool {
+  field.solutions == fitting(commission, clues).size
     and field.suspects
-      == Guest.all.count(guest => fitting(:original, clues).any(it => it.culprit == guest))
+      == Guest.all.count(guest => fitting(commission, clues).any(it => it.culprit == guest))
 }
 
-fn field_left_by(clues: [Clue]) -> Field {
-  claim is_left_by(result, clues)
+fn field_left_by(commission: Commission, clues: [Clue]) -> Field {
+  claim is_left_by(result, commission, clues)
 
-  standing = left_by(:original, clues)
+  standing = left_by(commission, clues)
   Field { solutions: standing.size, suspects: in_play(standing).guests.size }
 }
 
@@ -26,26 +27,28 @@ pub data Mistake { chapter: Int, taken: Field, missed: Field }
 
 // Gives none for a book that goes the distance.
 pub fn mistake_in(book: Book) -> Mistake? {
-  claim if result is some(mistake) { is_left_by(mistake.taken, book.clues[..mistake.chapter]) }
+  claim if result is some(mistake) {
+    is_left_by(mistake.taken, book.commission, book.clues[..mistake.chapter])
+  }
 
   // What was missed is the same chapter of a full-length book that had been the same until then.
   claim if result is some(mistake) {
     any other in books {
       other.goes_the_distance()
-        and other.clues.starts_with(book.clues[..mistake.chapter - 1])
-        and is_left_by(mistake.missed, other.clues[..mistake.chapter])
+        and other.begins(book.commission, book.clues[..mistake.chapter - 1])
+        and is_left_by(mistake.missed, book.commission, other.clues[..mistake.chapter])
     }
   }
 
   chapter = try book.turning_point()
   earlier = book.clues[..chapter - 1]
   lasting = books.first_where(
-    other => other.goes_the_distance() and other.clues.starts_with(earlier)
+    other => other.goes_the_distance() and other.begins(book.commission, earlier)
   ) else panic("the last chapter was in reach until the turning point")
   Mistake {
     chapter,
-    taken: field_left_by(book.clues[..chapter]),
-    missed: field_left_by(lasting.clues[..chapter]),
+    taken: field_left_by(book.commission, book.clues[..chapter]),
+    missed: field_left_by(book.commission, lasting.clues[..chapter]),
   }
 }
 

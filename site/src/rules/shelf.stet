@@ -1,5 +1,6 @@
-// The books that the reader has finished.
+// The books that the reader has finished in one commission.
 import json { Json }
+import ./commission { Commission }
 import ./library { Book, books, ending_in }
 import ./solutions { Guest, Solution, all_solutions }
 
@@ -15,15 +16,18 @@ pub fn Shelf.add(edit self, verdict: Solution) {
 }
 
 // In the order that they were first finished.
-pub fn Shelf.books(self) -> List<Book> {
-  claim every book in result { books.has(book) }
+pub fn Shelf.books(self, commission: Commission) -> List<Book> {
+  claim every book in result { books.has(book) and book.commission == commission }
   claim every verdict: Solution {
-    result.count(book => book.verdict == verdict) == if @verdicts.has(verdict) { 1 } else { 0 }
+    result.count(book => book.verdict == verdict)
+      == if @verdicts.has(verdict) and commission.allows(verdict) { 1 } else { 0 }
   }
 
   var found = List<Book>()
   for at, verdict in @verdicts {
-    if not @verdicts[..at].has(verdict) { found.push(ending_in(verdict)) }
+    if commission.allows(verdict) and not @verdicts[..at].has(verdict) {
+      found.push(ending_in(commission, verdict))
+    }
   }
 
   found
@@ -31,7 +35,7 @@ pub fn Shelf.books(self) -> List<Book> {
 
 // The guests who have been unmasked in the last chapter.
 pub fn Shelf.trophies(self) -> List<Guest> {
-  long_books = @books().filter(book => book.goes_the_distance())
+  long_books = @books(:original).filter(book => book.goes_the_distance())
   Guest.all.filter(guest => long_books.any(book => book.verdict.culprit == guest))
 }
 
@@ -39,14 +43,14 @@ test "a trophy needs a book of full length, and a book is counted once" {
   short = Solution { culprit: :teal, method: :diving_suit, motive: :revenge }
   long = Solution { culprit: :plover, method: :fishing_rod, motive: :fear }
   shelf = Shelf { verdicts: [long, short, long] }
-  expect shelf.books().map(book => book.verdict) == [long, short]
+  expect shelf.books(:original).map(book => book.verdict) == [long, short]
   expect shelf.trophies() == [:plover]
 }
 
 test "a book wins the trophy of its own thief, and only if it has eight chapters" {
   for verdict in all_solutions {
     trophies = Shelf { verdicts: [verdict] }.trophies()
-    if ending_in(verdict).clues.size == 8 {
+    if ending_in(:original, verdict).clues.size == 8 {
       expect trophies == [verdict.culprit]
     } else {
       expect trophies == []

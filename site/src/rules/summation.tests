@@ -6,11 +6,11 @@ test "an open case has no summation" {
 
 test "in every book, she needs each clue that she cites, and hears the thief last" {
   for book in books {
-    summation = sum_up(Story.replay(:original, book.clues)) else panic("the book is finished")
-    expect left_by(:original, summation.cited) == [book.verdict]
+    summation = sum_up(Story.replay(book.commission, book.clues)) else panic("the book is finished")
+    expect left_by(book.commission, summation.cited) == [book.verdict]
     expect summation.cited.size + summation.red_herrings.size == book.clues.size
     for at, clue in summation.cited {
-      expect left_by(:original, summation.cited.filter(other => other != clue)).size > 1
+      expect left_by(book.commission, summation.cited.filter(other => other != clue)).size > 1
       if clue.inquiry.witness == book.verdict.culprit { expect at == summation.cited.size - 1 }
     }
   }

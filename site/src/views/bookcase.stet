@@ -1,7 +1,7 @@
 // The reader's finished books, and the guests whom they've unmasked in the last chapter.
 import ../art/emblems { SuitIcon }
 import ../art/people { Cameo }
-import ../rules/library { Book, books, last_chapter }
+import ../rules/library { Book, books }
 import ../rules/shelf { Shelf }
 import ../rules/solutions { Guest }
 import ../words/cast
@@ -9,18 +9,18 @@ import ../words/closing
 import ./parts { Folder }
 
 pub view Bookcase(shelf: Shelf, on.close) {
-  written = shelf.books()
+  written = shelf.books(:original)
 
   <Folder title="Your Collected Works" on.close={on.close()}>
     <p class="total">
       if written.is_empty() {
-        "Nothing yet. Each mystery that you finish will be kept here, and one of {last_chapter} chapters is bound in gilt."
+        "Nothing yet. Each mystery that you finish will be kept here, and one that reaches its last chapter is bound in gilt."
       } else {
-        "You have written {written.size} of the {books.size} possible books. Take one down to read it again."
+        "You have written {written.size} of the {books.count(book => book.commission == :original)} possible books. Take one down to read it again."
       }
     </p>
     <ul class="books">
-      for book in written { <li><Spine book={book} on.open={on.close()}/></li> }
+      for book in written key book.number { <li><Spine book={book} on.open={on.close()}/></li> }
     </ul>
     <Trophies won={shelf.trophies()}/>
   </Folder>

@@ -2,7 +2,7 @@
 import icons { Icon }
 import ../rules/clues { Clue, Inquiry, left_by }
 import ../rules/commission { Commission }
-import ../rules/library { last_chapter, reach }
+import ../rules/library { reach }
 import ../rules/story { Story }
 import ../rules/tally { ruled_out }
 import ../words/findings { finding }
@@ -12,7 +12,7 @@ import ./offer { OfferCard }
 import ./parts { NextButton, PageTitle }
 import ./reasoning { Reasoning }
 
-pub view Prologue(is_own: Bool, on.next) {
+pub view Prologue(commission: Commission, is_own: Bool, on.next) {
   <PageTitle kicker="Prologue" title="In Which a Swan Leaves a Puddle"/>
   <p class="prose opening">
     "The Admiral had won the Crystal Swan again. At seven it stood in the trophy room of Highwater "
@@ -27,7 +27,7 @@ pub view Prologue(is_own: Bool, on.next) {
     if is_own {
       "Inspector Dowse chooses where to look, and " <strong>"you choose what she finds."</strong>
       " Every clue wipes solutions off the board, until somebody has to be guilty. "
-      "Can you keep her guessing until {chapter_name(last_chapter)}?"
+      "Can you keep her guessing until {chapter_name(commission.last_chapter)}?"
     } else {
       "Inspector Dowse chose where to look, and " <strong>"a reader chose what she found."</strong>
       " Turn the pages, and watch those choices make somebody guilty."
@@ -44,14 +44,17 @@ pub view UnwrittenChapter(story: Story, on.consider: Clue?, on.choose: Clue) {
 
   live inquiry = story.next_inquiry()
 
-  <Opening chapter={story.clues.size + 1} inquiry={@inquiry}/>
+  <Opening commission={story.commission} chapter={story.clues.size + 1} inquiry={@inquiry}/>
   <h3>{opening(@inquiry).question} <span>" You decide."</span></h3>
   <div class="offers">
     for offer in story.offers() {
       <OfferCard
         offer={offer}
         standing={story.standing}
-        reach={if @has_asked_editor { reach(story.clues + [offer.clue]) } else { none }}
+        last_chapter={story.commission.last_chapter}
+        reach={
+          if @has_asked_editor { reach(story.commission, story.clues + [offer.clue]) } else { none }
+        }
         on.consider={on.consider(if value { offer.clue } else { none })}
         on.choose={on.choose(offer.clue)}
       />
@@ -81,7 +84,7 @@ pub view WrittenChapter(commission: Commission, clues: [Clue], is_own: Bool, on.
   lost = ruled_out(left_by(commission, clues[..clues.size - 1]), standing)
   words = finding(clue)
 
-  <Opening chapter={clues.size} inquiry={clue.inquiry}/>
+  <Opening commission={commission} chapter={clues.size} inquiry={clue.inquiry}/>
   <div class="outcome" id="outcome" tabindex="-1">
     <p class="prose">{words.passage}</p>
     <p class="note">
@@ -89,7 +92,9 @@ pub view WrittenChapter(commission: Commission, clues: [Clue], is_own: Bool, on.
       " {words.meaning} "
       <em>{consequence(lost)}</em>
     </p>
-    if is_own and standing.size == 1 { <p class="closure">{closure(clues.size)}</p> }
+    if is_own and standing.size == 1 {
+      <p class="closure">{closure(clues.size, commission.last_chapter)}</p>
+    }
   </div>
   <footer class="page-foot">
     if is_own {
@@ -105,8 +110,9 @@ pub view WrittenChapter(commission: Commission, clues: [Clue], is_own: Bool, on.
   </footer>
 }
 
-view Opening(chapter: Int, inquiry: Inquiry) {
-  kicker = chapter_name(chapter) + if chapter == last_chapter { ", and Last" } else { "" }
+view Opening(commission: Commission, chapter: Int, inquiry: Inquiry) {
+  kicker = chapter_name(chapter)
+    + if chapter == commission.last_chapter { ", and Last" } else { "" }
 
   <PageTitle kicker={kicker} title={opening(inquiry).title}/>
   <p class="prose">{opening(inquiry).text}</p>

@@ -2,19 +2,19 @@
 import icons { Icon }
 import ../rules/clues { left_by }
 import ../rules/draft { Page, page_of }
-import ../rules/library { last_chapter }
 import ../rules/story { Story }
 import ../words/phrases { chapter_name }
 
 pub view Contents(story: Story, page: Page, on.turn: Int) {
   written = story.clues.size
+  last_chapter = story.commission.last_chapter
 
   <nav aria-label="Contents">
     <Tab label="Prologue" is_current={page == :prologue} on.click={on.turn(0)}>
       <small>"Start"</small>
       <b>"{left_by(story.commission, []).size}"</b>
     </Tab>
-    for chapter in 1..=last_chapter {
+    for chapter in 1..=Int(last_chapter) {
       exists =
         page_of(story, chapter) is :written(number) | :unwritten(number) and number == chapter
       <Tab

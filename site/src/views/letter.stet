@@ -1,5 +1,5 @@
 // The editor's verdict on a finished book, which says where a short one went wrong.
-import ../rules/library { Book, last_chapter }
+import ../rules/library { Book }
 import ../rules/mistake { Advice, Field, mistake_in }
 import ../rules/shelf { Shelf }
 import ../rules/solutions { Guest }
@@ -8,6 +8,7 @@ import ./bookcase { Trophies }
 import ./share { ShareButton }
 
 pub view Letter(book: Book, shelf: Shelf, on.rewrite: Int) {
+  last_chapter = book.commission.last_chapter
   mistake = mistake_in(book)
   trophies = shelf.trophies()
 

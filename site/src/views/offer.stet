@@ -1,6 +1,5 @@
 // One of the results that the reader can choose.
 import ../rules/clues { narrowed }
-import ../rules/library { last_chapter }
 import ../rules/solutions { Solution }
 import ../rules/story { Offer }
 import ../rules/tally { in_play }
@@ -10,7 +9,14 @@ import ../words/phrases { chapter_name }
 // `reach` is the editor's hint, of how many chapters the book could still have.
 // `on.consider` gets true when the pointer or the focus comes to the card, and false when either
 // leaves it.
-pub view OfferCard(offer: Offer, standing: [Solution], reach: Int?, on.consider: Bool, on.choose) {
+pub view OfferCard(
+  offer: Offer,
+  standing: [Solution],
+  last_chapter: Int,
+  reach: Int?,
+  on.consider: Bool,
+  on.choose,
+) {
   words = finding(offer.clue)
   left = narrowed(standing, offer.clue)
 

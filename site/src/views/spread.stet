@@ -68,7 +68,11 @@ pub view Spread(story: Story, page_number: Int, is_own: Bool, on.turn: Int) {
         }
         if @page != :summation { <Room clues={@known} inquiry={@inquiry}/> }
         match @page {
-          :prologue => <Prologue is_own={is_own} on.next={turn_to(1)}/>
+          :prologue => <Prologue
+            commission={story.commission}
+            is_own={is_own}
+            on.next={turn_to(1)}
+          />
           :unwritten(_) => <UnwrittenChapter
             key={story.clues.size}
             story={story}
@@ -91,7 +95,7 @@ pub view Spread(story: Story, page_number: Int, is_own: Bool, on.turn: Int) {
               </footer>
             } else if story.verdict() is some(verdict) {
               <Letter
-                book={ending_in(verdict)}
+                book={ending_in(story.commission, verdict)}
                 shelf={desk.shelf}
                 on.rewrite={rewrite_from(value, offers_undo: false)}
               />

@@ -1,5 +1,4 @@
 // Sentences that are put together from the state of the case.
-import ../rules/library { last_chapter }
 import ../rules/tally { Tally }
 import ./cast
 
@@ -8,7 +7,7 @@ const number_words: List<Text> = ["One", "Two", "Three", "Four", "Five", "Six", 
 pub fn chapter_name(chapter: Int) -> Text { "Chapter {number_words[chapter - 1]}" }
 
 // What's said when the case closes in this chapter.
-pub fn closure(chapter: Int) -> Text {
+pub fn closure(chapter: Int, last_chapter: Int) -> Text {
   if chapter == last_chapter { return "Somebody is guilty, and not a chapter too soon!" }
   "Somebody is guilty, {(last_chapter - chapter).with_noun("chapter", "chapters")} too soon."
 }
