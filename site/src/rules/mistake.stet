@@ -21,8 +21,8 @@ fn field_left_by(commission: Commission, clues: [Clue]) -> Field {
   Field { solutions: standing.size, suspects: in_play(standing).guests.size }
 }
 
-// `taken` is what the reader's clue left, and `missed` is what the offer that could have lasted
-// would have left.
+// `taken` is what the reader's clue left, and `missed` is what the best offer that could have
+// lasted would have left.
 pub data Mistake { chapter: Int, taken: Field, missed: Field }
 
 // Gives none for a book that goes the distance.
@@ -40,16 +40,25 @@ pub fn mistake_in(book: Book) -> Mistake? {
     }
   }
 
+  // No other such book left more solutions in that chapter, or as many and more suspects.
+  claim if result is some(mistake) {
+    every other in books {
+      if other.goes_the_distance()
+          and other.begins(book.commission, book.clues[..mistake.chapter - 1]) {
+        field = field_left_by(book.commission, other.clues[..mistake.chapter])
+        (field.solutions, field.suspects) <= (mistake.missed.solutions, mistake.missed.suspects)
+      }
+    }
+  }
+
   chapter = try book.turning_point()
   earlier = book.clues[..chapter - 1]
-  lasting = books.first_where(
-    other => other.goes_the_distance() and other.begins(book.commission, earlier)
-  ) else panic("the last chapter was in reach until the turning point")
-  Mistake {
-    chapter,
-    taken: field_left_by(book.commission, book.clues[..chapter]),
-    missed: field_left_by(book.commission, lasting.clues[..chapter]),
-  }
+  lasting =
+    books.filter(other => other.goes_the_distance() and other.begins(book.commission, earlier))
+  fields = lasting.map(other => field_left_by(book.commission, other.clues[..chapter]))
+  missed = fields.max_by(field => (field.solutions, field.suspects))
+    else panic("the last chapter was in reach until the turning point")
+  Mistake { chapter, taken: field_left_by(book.commission, book.clues[..chapter]), missed }
 }
 
 pub type Advice = keep_more_solutions | keep_more_suspects | ask_the_editor
