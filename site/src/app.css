@@ -14,6 +14,14 @@
 
 h1 { margin: 0; color: var(--gold); font-size: 1.55rem; font-style: italic; font-weight: normal; }
 
+.commission {
+  margin: 0 auto 0 0;
+  padding: 0.1rem 0.7rem;
+  color: var(--chalk);
+  border: 1px solid #ecc76580;
+  border-radius: 2px;
+}
+
 .tools { display: flex; gap: 0.2rem; }
 .tools > * { color: var(--chalk); }
 .tools > :hover { background: #ffffff1f; }
@@ -26,4 +34,5 @@ h1 { margin: 0; color: var(--gold); font-size: 1.55rem; font-style: italic; font
 
 @media (max-width: 36rem) {
   .masthead { justify-content: center; padding-inline: 0.6rem; }
+  .commission { margin: 0; }
 }

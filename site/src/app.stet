@@ -2,15 +2,18 @@ import icons { Icon }
 import router
 import site
 import widgets/toasts
+import ./address
 import ./art/people { CameoShape }
-import ./desk
-import ./rules/library { Book, numbered }
+import ./desk { WithDrawer, drawer }
+import ./rules/commission { Commission }
+import ./rules/library { Book }
 import ./rules/salvage { readable_clues, readable_verdicts }
 import ./rules/story { Story }
 import ./views/bookcase { Bookcase }
 import ./views/facts { Facts }
 import ./views/spread { Spread }
 import ./words/closing
+import ./words/commissions
 
 const config = site.Config { base: "./" }
 
@@ -20,17 +23,17 @@ view Page() {
   var popup: Popup? = none
 
   // An address such as ?book=64 opens a finished book, and leaves the reader's own as it is.
-  live requested = router.query("book")
-  live borrowed = if @requested?.to_int() is some(number) {
-    numbered(:original, number)
-  } else {
-    none
-  }
+  live request = address.request(router.query("commission"), router.query("book"))
+  live commission = @request.commission
 
   <div class="light" id="top">
     <CameoShape/>
     <header class="masthead">
       <h1>"You Supply the Clues"</h1>
+      if @commission != :original {
+        <title>"{commissions.full_name(@commission)} · You Supply the Clues"</title>
+        <p class="commission">{commissions.full_name(@commission)}</p>
+      }
       <div class="tools">
         <button class="ghost" on.click={@popup = :facts}>
           <Icon name={icons.users}/>"The facts"
@@ -40,19 +43,35 @@ view Page() {
         </button>
       </div>
     </header>
-    <DamageWarnings/>
-    if @borrowed is some(book) {
-      <Reading key={book.number} book={book}/>
+    for each_commission in Commission.all {
+      <WithDrawer commission={each_commission}>
+        view children(saved) {
+          <DamageWarnings commission={each_commission} saved={saved}/>
+        }
+      </WithDrawer>
+    }
+    match @request.unknown {
+      some(:book) => <p class="notice" role="alert">
+        "There’s no book with that number, so here is your own."
+      </p>
+      some(:commission) => <p class="notice" role="alert">
+        "There’s no commission with that number, so here is your own book for the original case."
+      </p>
+      none => {}
+    }
+    if @request.borrowed is some(book) {
+      <Reading key={(book.commission, book.number)} book={book}/>
     } else {
-      if @requested is not none {
-        <p class="notice" role="alert">"There’s no book with that number, so here is your own."</p>
-      }
-      <Spread
-        story={desk.story}
-        page_number={desk.page_number}
-        is_own={true}
-        on.turn={desk.turn_to(value)}
-      />
+      <WithDrawer commission={@commission}>
+        view children(own) {
+          <Spread
+            story={own.story}
+            page_number={own.page_number}
+            own={own}
+            on.turn={own.turn_to(value)}
+          />
+        }
+      </WithDrawer>
     }
     match @popup {
       some(:facts) => <Facts on.close={@popup = none}/>
@@ -63,19 +82,21 @@ view Page() {
   </div>
 }
 
-view DamageWarnings() {
-  if desk.damaged_shelf is some(text) {
+view DamageWarnings(commission: Commission, saved: drawer) {
+  if saved.damaged_shelf is some(text) {
     <p class="notice damage" role="alert">
-      if readable_verdicts(text).is_empty() {
+      "{commissions.full_name(commission)}. "
+      if readable_verdicts(commission, text).is_empty() {
         "Your saved shelf couldn’t be read."
       } else {
         "Part of your saved shelf couldn’t be read. The rest has been kept."
       }
     </p>
   }
-  if desk.damaged_draft is some(text) {
+  if saved.damaged_draft is some(text) {
     <p class="notice damage" role="alert">
-      if readable_clues(text).is_empty() {
+      "{commissions.full_name(commission)}. "
+      if readable_clues(commission, text).is_empty() {
         "Your book in progress couldn’t be read."
       } else {
         "Part of your book in progress couldn’t be read. It’s kept up to that point."
@@ -89,12 +110,12 @@ view Reading(book: Book) {
 
   <p class="notice">
     "You’re reading " <cite>{closing.title(book.clues)}</cite> ". "
-    <a href="?">"Go to your own book"</a>
+    <a href={address.of_own_book(book.commission)}>"Go to your own book"</a>
   </p>
   <Spread
-    story={Story.replay(:original, book.clues)}
+    story={Story.replay(book.commission, book.clues)}
     page_number={@page_number}
-    is_own={false}
+    own={none}
     on.turn={@page_number = value}
   />
 }

@@ -1,13 +1,18 @@
 // What the page does with saved text that has been damaged from outside.
 import test_tabs { BrowserTab, css, open_tab }
-import ./helpers { expect_standing, long_book, open_saved, short_book, supply }
+import ./helpers { expect_standing, long_book, open_saved, short_book, supply, warnings }
 
 with test_tabs
 
-const part_of_shelf = "Part of your saved shelf couldn’t be read. The rest has been kept."
-const whole_shelf = "Your saved shelf couldn’t be read."
-const part_of_book = "Part of your book in progress couldn’t be read. It’s kept up to that point."
-const whole_book = "Your book in progress couldn’t be read."
+const part_of_shelf =
+  "The Original Case. Part of your saved shelf couldn’t be read. The rest has been kept."
+
+const whole_shelf = "The Original Case. Your saved shelf couldn’t be read."
+
+const part_of_book =
+  "The Original Case. Part of your book in progress couldn’t be read. It’s kept up to that point."
+
+const whole_book = "The Original Case. Your book in progress couldn’t be read."
 
 const damaged_shelf: Text = `{"verdicts":[`
   + `{"culprit":"plover","method":"fishing_rod","motive":"fear"},`
@@ -16,8 +21,6 @@ const damaged_shelf: Text = `{"verdicts":[`
 
 const damaged_book = `{"clues":["muddy_water","silent_night","goose","missing_tonic"],"page":4}`
 const finished_book = `{"clues":["salt_water","wet_brogues","teal_slips"],"page":3}`
-
-fn warnings(tab: BrowserTab) -> List<Text> { tab.texts(css(".notice[role=alert]")) }
 
 fn titles(tab: BrowserTab) -> List<Text> {
   tab.click("Your shelf")

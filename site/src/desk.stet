@@ -2,92 +2,144 @@
 import storage
 import ./damage { damage_to }
 import ./rules/clues { Clue }
+import ./rules/commission { Commission }
 import ./rules/draft { Draft, Rewrite }
 import ./rules/salvage { salvaged_draft, salvaged_shelf, sound_draft, sound_shelf }
 import ./rules/shelf { Shelf }
 
-// A slot puts text aside before it replaces it only if it can't read it. So these read nothing but
-// sound text, and what's left of damaged text is added below.
-live saved_draft = storage.slot("draft", Draft {}, from_text: sound_draft)
-live saved_shelf = storage.slot("shelf", Shelf {}, from_text: sound_shelf)
+// Every drawer lasts for the whole visit, so that a look at another commission loses neither an
+// Undo nor a save that the browser refused. A helper can't be kept in a list.
+live original = drawer(:original)
+live first = drawer(:first)
+live second = drawer(:second)
+live third = drawer(:third)
+live fourth = drawer(:fourth)
+live fifth = drawer(:fifth)
+live sixth = drawer(:sixth)
+live seventh = drawer(:seventh)
+live eighth = drawer(:eighth)
 
-live draft_damage = damage_to("draft", text => sound_draft(text) is not none)
-live shelf_damage = damage_to("shelf", text => sound_shelf(text) is not none)
+pub live shelf = @original.shelf
 
-pub live damaged_draft = @draft_damage.latest
-pub live damaged_shelf = @shelf_damage.latest
-
-// After a refused save, the damaged text is still there, but the slot has the newer draft.
-live text_to_salvage: Text? = if @saved_draft.has_failed { none } else { @draft_damage.text }
-
-live draft = match @text_to_salvage {
-  some(text) => salvaged_draft(text, @saved_draft.value)
-  none => @saved_draft.value
+// Draws its children with this commission's drawer.
+pub view WithDrawer(commission: Commission, children: view(drawer)) {
+  match commission {
+    :original => children(@original)
+    :first => children(@first)
+    :second => children(@second)
+    :third => children(@third)
+    :fourth => children(@fourth)
+    :fifth => children(@fifth)
+    :sixth => children(@sixth)
+    :seventh => children(@seventh)
+    :eighth => children(@eighth)
+  }
 }
 
-pub live story = @draft.story(:original)
-pub live page_number = @draft.page
-
-pub live shelf = match @shelf_damage.text {
-  some(text) => salvaged_shelf(text, @saved_shelf.value)
-  none => @saved_shelf.value
+// With keys of its own, a commission is out of reach of another's saves and of another's damage.
+fn key_of(name: Str, commission: Commission) -> Text {
+  if commission == :original { name } else { "commission-{Int(commission)}/{name}" }
 }
 
-// Every change to the draft comes through here, so that it's made to what could be salvaged.
-fn change_draft<R: Owned>(make_change: pure fn(edit Draft) -> R) -> R {
-  @draft_damage.look_again()
-  if copy @text_to_salvage is some(text) {
-    @saved_draft.change(it => it = salvaged_draft(text, it))
+// One commission's book in progress, and its part of the shelf.
+pub helper drawer(commission: Commission) {
+  // A slot puts text aside before it replaces it only if it can't read it. So these read nothing
+  // but sound text, and what's left of damaged text is added below.
+  live saved_draft = storage.slot(
+    key_of("draft", commission),
+    Draft {},
+    from_text: text => sound_draft(commission, text),
+  )
+
+  live saved_shelf = storage.slot(
+    key_of("shelf", commission),
+    Shelf {},
+    from_text: text => sound_shelf(commission, text),
+  )
+
+  live draft_damage =
+    damage_to(key_of("draft", commission), text => sound_draft(commission, text) is not none)
+
+  live shelf_damage =
+    damage_to(key_of("shelf", commission), text => sound_shelf(commission, text) is not none)
+
+  pub live damaged_draft = @draft_damage.latest
+  pub live damaged_shelf = @shelf_damage.latest
+
+  // After a refused save, the damaged text is still there, but the slot has the newer draft.
+  live text_to_salvage: Text? = if @saved_draft.has_failed { none } else { @draft_damage.text }
+
+  live draft = match @text_to_salvage {
+    some(text) => salvaged_draft(commission, text, @saved_draft.value)
+    none => @saved_draft.value
   }
 
-  outcome = @saved_draft.change(make_change)
-  @draft_damage.look_again()
-  outcome
-}
+  pub live story = @draft.story(commission)
+  pub live page_number = @draft.page
 
-pub fn turn_to(page: Int) { change_draft(it => it.page = page) }
+  pub live shelf = match @shelf_damage.text {
+    some(text) => salvaged_shelf(commission, text, @saved_shelf.value)
+    none => @saved_shelf.value
+  }
 
-pub fn choose(clue: Clue) {
-  shown = copy @story.clues
-  change_draft(it => it.choose(:original, shown, clue))
-}
+  // Every change to the draft comes through here, so that it's made to what could be salvaged.
+  fn change_draft<R: Owned>(make_change: pure fn(edit Draft) -> R) -> R {
+    @draft_damage.look_again()
+    if copy @text_to_salvage is some(text) {
+      owner = commission
+      @saved_draft.change(it => it = salvaged_draft(owner, text, it))
+    }
 
-// The rewrite that Undo would take back. It isn't saved, so a reload ends the offer.
-pub var undoable: Rewrite? = none
+    outcome = @saved_draft.change(make_change)
+    @draft_damage.look_again()
+    outcome
+  }
 
-pub fn rewrite_from(chapter: Int, offers_undo: Bool) {
-  shown = copy @story.clues
-  rewrite = change_draft(it => it.rewrite_from(:original, shown, chapter))
-  if offers_undo { @undoable = rewrite }
-}
+  pub fn turn_to(page: Int) { change_draft(it => it.page = page) }
 
-pub fn undo() {
-  rewrite = @undoable.take() else return
-  change_draft(it => it.undo(rewrite))
-}
+  pub fn choose(clue: Clue) {
+    shown = copy @story
+    change_draft(it => it.choose(shown.commission, shown.clues, clue))
+  }
 
-// Whichever tab changes the clues, the offer ends, and doesn't come back if they do.
-task withdraw_undo {
-  restart on @story.clues
+  // The rewrite that Undo would take back. It isn't saved, so a reload ends the offer.
+  pub var undoable: Rewrite? = none
 
-  if @undoable is some(rewrite) and rewrite.kept != @story.clues { @undoable = none }
-}
+  pub fn rewrite_from(chapter: Int, offers_undo: Bool) {
+    shown = copy @story
+    rewrite = change_draft(it => it.rewrite_from(shown.commission, shown.clues, chapter))
+    if offers_undo { @undoable = rewrite }
+  }
 
-// A book goes on the shelf as soon as its case is closed. The shelf's save can fail, or be lost in
-// a crash, when the draft's isn't. So this looks again as the page opens, and at every turn of it.
-task shelve {
-  restart on @draft
+  pub fn undo() {
+    rewrite = @undoable.take() else return
+    change_draft(it => it.undo(rewrite))
+  }
 
-  finished = @story.verdict()
-  is_missing = finished is some(verdict) and not @shelf.verdicts.has(verdict)
-  if is_missing or @saved_shelf.has_failed {
-    @shelf_damage.look_again()
-    damaged = copy @shelf_damage.text
-    @saved_shelf.change(it => {
-      if damaged is some(text) { it = salvaged_shelf(text, it) }
-      if finished is some(verdict) { it.add(verdict) }
-    })
+  // Whichever tab changes the clues, the offer ends, and doesn't come back if they do.
+  task withdraw_undo {
+    restart on @story.clues
 
-    @shelf_damage.look_again()
+    if @undoable is some(rewrite) and rewrite.kept != @story.clues { @undoable = none }
+  }
+
+  // A book goes on the shelf as soon as its case is closed. The shelf's save can fail, or be lost
+  // in a crash, when the draft's isn't. So this looks again as the page opens, and at every turn of
+  // it.
+  task shelve {
+    restart on @draft
+
+    finished = @story.verdict()
+    is_missing = finished is some(verdict) and not @shelf.verdicts.has(verdict)
+    if is_missing or @saved_shelf.has_failed {
+      @shelf_damage.look_again()
+      (owner, damaged) = (commission, copy @shelf_damage.text)
+      @saved_shelf.change(it => {
+        if damaged is some(text) { it = salvaged_shelf(owner, text, it) }
+        if finished is some(verdict) { it.add(verdict) }
+      })
+
+      @shelf_damage.look_again()
+    }
   }
 }

@@ -4,8 +4,8 @@ import test_tabs { BrowserTab, css, open_blank_tab, open_tab }
 pub fn offer(clue: Str) -> Text { css("[data-clue={clue}]") }
 
 // Opens a new book, and chooses these clues. It stays on the last one's chapter.
-pub fn write(clues: [Text]) -> BrowserTab {
-  tab = open_tab("/")
+pub fn write(clues: [Text], at: Str = "/") -> BrowserTab {
+  tab = open_tab(at)
   tab.click("Send for the Inspector")
   supply(tab, clues)
   tab
@@ -27,9 +27,15 @@ pub const long_book: List<Text> = [
 // A book of three chapters, in which the Canon gives himself away.
 pub const short_book: List<Text> = ["salt_water", "wet_brogues", "teal_slips"]
 
+// A book that wins the first commission.
+pub const winning_book: List<Text> = [
+  "icy_water", "empty_corridor", "steady_pulses", "silent_dog", "empty_grounds", "no_romance",
+  "dark_prayer",
+]
+
 // Writes a whole book, and turns to its summation.
-pub fn finish(clues: [Text]) -> BrowserTab {
-  tab = write(clues)
+pub fn finish(clues: [Text], at: Str = "/") -> BrowserTab {
+  tab = write(clues, at: at)
   tab.click("Gather the guests")
   tab
 }
@@ -39,6 +45,11 @@ pub fn expect_standing(tab: BrowserTab, count: Int) {
   expect tab.texts(css(".count")) == ["{count}"]
   expect tab.count(css(".mark.standing")) + tab.count(css(".mark.threatened")) == count
 }
+
+// The numbers on the chapters' tabs.
+pub fn counts(tab: BrowserTab) -> List<Text> { tab.texts(css("nav b")) }
+
+pub fn warnings(tab: BrowserTab) -> List<Text> { tab.texts(css(".notice[role=alert]")) }
 
 pub fn is_standing(tab: BrowserTab, solution: Str) -> Bool {
   tab.count(css(".mark.standing[data-solution='{solution}']")) == 1

@@ -18,3 +18,11 @@ pub table Commission | guest: Guest? | method: Method? | motive: Motive? | last_
 pub fn Commission.allows(self, solution: Solution) -> Bool {
   @guest != solution.culprit and @method != solution.method and @motive != solution.motive
 }
+
+// The eight are numbered from 1. The original has no number.
+pub fn Commission.numbered(number: Int) -> Commission? {
+  claim (result is not none) == (1 <= number <= 8)
+  claim if result is some(commission) { Int(commission) == number }
+
+  if number == 0 { none } else { Commission.all.get(number) }
+}

@@ -2,26 +2,32 @@
 // may not be JSON at all, so it's searched, and not parsed as a whole.
 import json { Json }
 import ./clues { Clue }
+import ./commission { Commission }
 import ./draft { Draft }
 import ./shelf { Shelf }
 import ./solutions { Solution }
 import ./story { Story, is_playable }
 
-// Gives none if any of the text is damaged.
-pub fn sound_shelf(text: Str) -> Shelf? {
+// Gives none if any of the text is damaged. A verdict that's ruled out counts as damage.
+pub fn sound_shelf(commission: Commission, text: Str) -> Shelf? {
+  claim if result is some(shelf) {
+    every verdict in shelf.verdicts { commission.allows(verdict) }
+  }
+
   shelf = try json.try_decode<Shelf>(text)
   if shelf.verdicts.is_empty() and not is_read_in_full<Shelf>(text) { return none }
+  if not shelf.verdicts.all(verdict => commission.allows(verdict)) { return none }
   shelf
 }
 
 // Gives none if any of the text is damaged. A clue that couldn't have been chosen counts as damage.
-pub fn sound_draft(text: Str) -> Draft? {
+pub fn sound_draft(commission: Commission, text: Str) -> Draft? {
   // No clue is dropped from a draft that passes as sound.
-  claim if result is some(draft) { is_playable(:original, draft.clues) }
+  claim if result is some(draft) { is_playable(commission, draft.clues) }
 
   draft = try json.try_decode<Draft>(text)
   if draft.clues.is_empty() and not is_read_in_full<Draft>(text) { return none }
-  if draft.story(:original).clues != draft.clues { return none }
+  if draft.story(commission).clues != draft.clues { return none }
   draft
 }
 
@@ -32,7 +38,7 @@ fn is_read_in_full<T: Json + Owned>(text: Str) -> Bool {
 }
 
 // The entries that can be read in a damaged shelf, in their order.
-pub fn readable_verdicts(text: Str) -> List<Solution> {
+pub fn readable_verdicts(commission: Commission, text: Str) -> List<Solution> {
   var verdicts = List<Solution>(), unclosed = List<Text>()
   for char in text.chars {
     if char == '{' { unclosed.push("") }
@@ -47,12 +53,12 @@ pub fn readable_verdicts(text: Str) -> List<Solution> {
     if not unclosed.is_empty() { unclosed[unclosed.size - 1].add("null") }
   }
 
-  verdicts
+  verdicts.filter(verdict => commission.allows(verdict))
 }
 
 // The clues of a damaged draft, up to the first that can't be read or couldn't have been chosen.
-pub fn readable_clues(text: Str) -> List<Clue> {
-  claim is_playable(:original, result)
+pub fn readable_clues(commission: Commission, text: Str) -> List<Clue> {
+  claim is_playable(commission, result)
 
   var clues = List<Clue>(), rest: Str = text.cut('[').1 else ""
   while rest.cut('"') is (gap, some(quoted)) {
@@ -62,7 +68,7 @@ pub fn readable_clues(text: Str) -> List<Clue> {
     rest = after else break
   }
 
-  Story.replay(:original, clues).clues
+  Story.replay(commission, clues).clues
 }
 
 fn readable_page(text: Str) -> Int? {
@@ -74,26 +80,26 @@ fn readable_page(text: Str) -> Int? {
 // A tab that was open when the damage was done still has the last value that it could read. That's
 // `known` below, and it's empty in a tab that was opened later.
 
-pub fn salvaged_shelf(text: Str, known: Shelf) -> Shelf {
-  claim result.verdicts.starts_with(readable_verdicts(text))
+pub fn salvaged_shelf(commission: Commission, text: Str, known: Shelf) -> Shelf {
+  claim result.verdicts.starts_with(readable_verdicts(commission, text))
   claim every verdict: Solution {
     result.verdicts.has(verdict)
-      == (readable_verdicts(text).has(verdict) or known.verdicts.has(verdict))
+      == (readable_verdicts(commission, text).has(verdict) or known.verdicts.has(verdict))
   }
 
-  found = readable_verdicts(text)
+  found = readable_verdicts(commission, text)
   Shelf { verdicts: found + known.verdicts.filter(verdict => not found.has(verdict)) }
 }
 
 // The text may be of a newer book than the known one, so it comes first if it has any clue left.
-pub fn salvaged_draft(text: Str, known: Draft) -> Draft {
-  claim if readable_clues(text).is_empty() {
+pub fn salvaged_draft(commission: Commission, text: Str, known: Draft) -> Draft {
+  claim if readable_clues(commission, text).is_empty() {
     result.clues == known.clues
   } else {
-    result.clues == readable_clues(text)
+    result.clues == readable_clues(commission, text)
   }
 
-  clues = readable_clues(text)
+  clues = readable_clues(commission, text)
   if clues.is_empty() and not known.clues.is_empty() { return known }
   Draft { clues, page: readable_page(text) else clues.size }
 }

@@ -1,4 +1,5 @@
 // The reader's finished books, and the guests whom they've unmasked in the last chapter.
+import ../address
 import ../art/emblems { SuitIcon }
 import ../art/people { Cameo }
 import ../rules/library { Book, books }
@@ -34,7 +35,7 @@ view Spine(book: Book, on.open) {
     class="spine cloth-{book.verdict.culprit.name}"
     class.gilt={book.goes_the_distance()}
     style.--chapters={book.clues.size}
-    href="?book={book.number}"
+    href={address.of_lent_book(book)}
     aria-label="{title}, in {book.clues.size} chapters: {cast.theory(book.verdict)}"
     on.click={on.open()}
   >

@@ -1,14 +1,15 @@
 import browser { window }
 import icons { Icon }
 import widgets/toasts
+import ../address
 import ../rules/library { Book }
 
-// The link has only the book's number, so it gives nothing away.
+// The link has only numbers, so it gives nothing away.
 pub view ShareButton(book: Book) {
   action copy_link() {
     skip if running
 
-    link = "{window.origin}{window.location.pathname}?book={book.number}"
+    link = "{window.origin}{window.location.pathname}{address.of_lent_book(book)}"
     if await Clipboard.write(link) {
       toasts.show("Link copied. It opens your mystery at its first page.", kind: :success)
     } else {

@@ -1,6 +1,7 @@
 // The open book, with the board beside it.
+import ../address
 import ../art/room { Room }
-import ../desk
+import ../desk { drawer }
 import ../rules/clues { Clue, Inquiry }
 import ../rules/draft { page_of }
 import ../rules/library { ending_in }
@@ -12,11 +13,13 @@ import ./ending { Ending }
 import ./letter { Letter }
 import ./undo { UndoOffer }
 
-// Only the reader's own book can be rewritten.
-pub view Spread(story: Story, page_number: Int, is_own: Bool, on.turn: Int) {
+// Only the reader's own book can be rewritten. `own` is where it's kept, and is none for a lent
+// one.
+pub view Spread(story: Story, page_number: Int, own: drawer?, on.turn: Int) {
   var considered: Clue? = none
   var followed: List<Clue>? = none
 
+  live is_own = own is not none
   live page = page_of(story, page_number)
 
   // The clues that have been found by the end of this page.
@@ -45,17 +48,17 @@ pub view Spread(story: Story, page_number: Int, is_own: Bool, on.turn: Int) {
   }
 
   fn choose(clue: Clue) {
-    desk.choose(clue)
+    own?.choose(clue)
     Window.focus("outcome")
   }
 
   fn rewrite_from(chapter: Int, offers_undo: Bool) {
-    desk.rewrite_from(chapter, offers_undo)
+    own?.rewrite_from(chapter, offers_undo)
     show_page()
   }
 
   fn undo() {
-    desk.undo()
+    own?.undo()
     show_page()
   }
 
@@ -63,14 +66,14 @@ pub view Spread(story: Story, page_number: Int, is_own: Bool, on.turn: Int) {
     <div class="book">
       <Contents story={story} page={@page} on.turn={turn_to(value)}/>
       <article class="leaf">
-        if is_own and desk.undoable is some(rewrite) {
+        if own?.undoable is some(rewrite) {
           <UndoOffer rewrite={rewrite} on.undo={undo()}/>
         }
         if @page != :summation { <Room clues={@known} inquiry={@inquiry}/> }
         match @page {
           :prologue => <Prologue
             commission={story.commission}
-            is_own={is_own}
+            is_own={@is_own}
             on.next={turn_to(1)}
           />
           :unwritten(_) => <UnwrittenChapter
@@ -83,15 +86,17 @@ pub view Spread(story: Story, page_number: Int, is_own: Bool, on.turn: Int) {
             key={chapter}
             commission={story.commission}
             clues={@known}
-            is_own={is_own}
+            is_own={@is_own}
             on.next={turn_to(chapter + 1)}
             on.rewrite={rewrite_from(chapter, offers_undo: true)}
           />
           :summation => {
             <Ending story={story} on.follow={@followed = value}/>
-            if not is_own {
+            if not @is_own {
               <footer class="page-foot">
-                <a class="button primary" href="?">"Now you supply the clues"</a>
+                <a class="button primary" href={address.of_own_book(story.commission)}>
+                  "Now you supply the clues"
+                </a>
               </footer>
             } else if story.verdict() is some(verdict) {
               <Letter

@@ -1,13 +1,11 @@
 import test_tabs { BrowserTab, css, open_blank_tab, open_tab, wait }
 import ../helpers {
-  expect_standing, finish, is_standing, long_book, offer, open_saved, short_book, write,
+  counts, expect_standing, finish, is_standing, long_book, offer, open_saved, short_book, write,
 }
 
 with test_tabs
 
 const seven_counts: List<Text> = ["144", "48", "24", "12", "6", "4", "3", "2"]
-
-fn counts(tab: BrowserTab) -> List<Text> { tab.texts(css("nav b")) }
 
 // Writes seven chapters, and throws away all but the first.
 fn rewritten() -> BrowserTab {
