@@ -74,7 +74,7 @@ view Page() {
       </WithDrawer>
     }
     match @popup {
-      some(:facts) => <Facts on.close={@popup = none}/>
+      some(:facts) => <Facts commission={@commission} on.close={@popup = none}/>
       some(:bookcase) => <Bookcase shelf={desk.shelf} on.close={@popup = none}/>
       none => {}
     }

@@ -235,3 +235,8 @@ test "an offer's miniature has its dots where the board has its marks" {
   dot = css("[data-clue=teal_slips] .dot.suit-revenge")
   expect tab.attribute(dot, "x") == "31" and tab.attribute(dot, "y") == "25"
 }
+
+test "the puddle takes its color from its taste, in whichever chapter that comes" {
+  tab = write(["wet_galoshes", "silent_night", "no_romance", "muddy_water"], at: "/?commission=7")
+  expect tab.attribute(css(".puddle path:first-child"), "fill") == "#8c9a5b"
+}

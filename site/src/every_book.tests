@@ -104,7 +104,7 @@ fn expect_notebook(tab: BrowserTab, earlier: [Clue], chosen: Inquiry) {
 
 // How the inquiry divides the solutions, from the largest share to the smallest.
 fn shares(inquiry: Inquiry, earlier: [Clue]) -> List<Int> {
-  standing = fitting(earlier)
+  standing = fitting(:original, earlier)
   results = Clue.all.filter(clue => clue.inquiry == inquiry)
   sizes = results.map(clue => Int(standing.count(solution => clue.allows(solution))))
   sizes.filter(size => size > 0).sorted().reversed()
@@ -115,7 +115,7 @@ fn expect_outcome(tab: BrowserTab, clues: [Clue]) {
   left = beginning_with(clues)
   expect_marks(tab, left.map(book => book.verdict))
   expect tab.count(css(".mark.struck")) == beginning_with(earlier).size - left.size
-  expect tab.texts(css(".note")) == [note(earlier, clue)]
+  expect tab.texts(css(".note")) == [note(:original, earlier, clue)]
   expect tab.texts(css("nav b"))
     == List.filled_by(clues.size + 1, chapter => "{beginning_with(clues[..chapter]).size}")
 }

@@ -46,6 +46,11 @@ fn parse_book(line: Str) -> Book? {
   book
 }
 
+pub fn link_to(book: Book) -> Text {
+  if book.commission == :original { return "?book={book.number}" }
+  "?commission={Int(book.commission)}&book={book.number}"
+}
+
 test "each number and each verdict still leads to the book that was published" {
   expect lent_books.size == 144 + 760 and books.size == 144 + 760
   for lent in lent_books {
@@ -70,8 +75,10 @@ test "a shelf that was saved earlier still links to the same books" with test_ta
 test "every link opens its own book, whose summation is as the script has it" with test_tabs {
   set_time_limit(5m)
   tab = open_tab("/")
-  for book in lent_books[..144] {
-    tab.visit("/?book={book.number}")
+
+  // A visit is slow, so this tries all of the original's links and a few of each commission's.
+  for book in lent_books.filter(it => it.commission == :original or it.number % 25 == 0) {
+    tab.visit("/" + link_to(book))
     tab.click("Summation")
     expect_summation(tab, book, "Now you supply the clues")
   }

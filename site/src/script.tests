@@ -1,8 +1,9 @@
 // What the summation of each book has to say, word for word, worked out in a plain way. All of the
 // Inspector's own words are written out here, so that the page can't add or change one unnoticed.
-// Before you change them, make sure that they state no fact about the crime.
+// Before you change them, make sure that they state no new fact about the crime.
 import test_tabs { BrowserTab, css }
 import ./rules/clues { Clue }
+import ./rules/commission { Commission }
 import ./rules/library { Book }
 import ./rules/solutions { Guest, Method, Motive, Solution, all_solutions }
 import ./rules/story { Story }
@@ -14,6 +15,21 @@ pub const chapter_names: List<Text> = [
   "Prologue", "Chapter One", "Chapter Two", "Chapter Three", "Chapter Four", "Chapter Five",
   "Chapter Six", "Chapter Seven", "Chapter Eight",
 ]
+
+// The commissions as the editor gave them.
+pub fn ruled_out_by(commission: Commission) -> List<Text> {
+  match commission {
+    :original => []
+    :first => ["Canon Teal", "the otter"]
+    :second => ["Lady Heron", "the ice double", "revenge"]
+    :third => ["Freddie Snipe", "fear"]
+    :fourth => ["Lola Plover", "the ice key"]
+    :fifth => ["Colonel Coot"]
+    :sixth => ["Lady Heron", "the fishing rod"]
+    :seventh => ["Dr. Bittern", "the ice key"]
+    :eighth => ["Canon Teal", "the fishing rod", "love"]
+  }
+}
 
 table approved_last_word(culprit: Guest) -> Str {
   :heron   => "“Prison?” said Lady Heron. “I suppose that somebody has to open the prisoners’ letters.”"
@@ -52,9 +68,14 @@ fn script(book: Book) -> Text {
   (cited, herrings) = (summation.cited, summation.red_herrings)
   var lines: List<Text> = [
     "The Summation The Case of the {finding(book.clues[book.clues.size - 1]).subject}",
-    "“There were 144 ways in which this might have happened,” said Inspector Dowse.",
+    "“There were {fitting(book.commission, []).size} ways in which this might have happened,” said Inspector Dowse.",
     "“I shall tell you nothing that you do not already know.”",
   ]
+
+  if book.commission != :original {
+    given = listed(ruled_out_by(book.commission))
+    lines.push("“I take as given what was ruled out before I came: {given}.”")
+  }
 
   if herrings.size == 1 {
     lines.push("“First, a red herring. It fits, but I can do without it.”")
@@ -69,8 +90,10 @@ fn script(book: Book) -> Text {
   }
 
   for at, clue in cited {
-    words = step(cited[..at], clue, book.verdict.culprit)
-    lines.push("Ch. {chapter_of(clue, book)} “{words}” {fitting(cited[..=at]).size} left")
+    words = step(book.commission, cited[..at], clue, book.verdict.culprit)
+    lines.push(
+      "Ch. {chapter_of(clue, book)} “{words}” {fitting(book.commission, cited[..=at]).size} left"
+    )
   }
 
   lines.push("Point at a step to follow it on the board.")
@@ -83,7 +106,7 @@ fn chapter_of(clue: Clue, book: Book) -> Int {
   1 + (book.clues.find(clue) else panic("the clue is in the book"))
 }
 
-fn step(earlier: [Clue], clue: Clue, culprit: Guest) -> Text {
+fn step(commission: Commission, earlier: [Clue], clue: Clue, culprit: Guest) -> Text {
   lead_in = match clue.inquiry.witness {
     none if earlier.is_empty() => "Consider the evidence. "
     some(witness) if witness == culprit => "I have kept one guest for the end. "
@@ -91,12 +114,12 @@ fn step(earlier: [Clue], clue: Clue, culprit: Guest) -> Text {
     else => ""
   }
 
-  lead_in + note(earlier, clue)
+  lead_in + note(commission, earlier, clue)
 }
 
 // A clue's fact and meaning, and what it rules out that the earlier clues had left in play.
-pub fn note(earlier: [Clue], clue: Clue) -> Text {
-  before = fitting(earlier)
+pub fn note(commission: Commission, earlier: [Clue], clue: Clue) -> Text {
+  before = fitting(commission, earlier)
   after = before.filter(it => clue.allows(it))
   var cleared = List<Text>(), dropped = List<Text>()
   for guest in Guest.all {
@@ -168,6 +191,10 @@ fn is_untrue(clue: Clue, verdict: Solution) -> Bool {
   false
 }
 
-pub fn fitting(clues: [Clue]) -> List<Solution> {
-  all_solutions.filter(solution => clues.all(clue => clue.allows(solution)))
+pub fn fitting(commission: Commission, clues: [Clue]) -> List<Solution> {
+  out = ruled_out_by(commission)
+  all_solutions.filter(it => {
+    words: List<Text> = [cast.name(it.culprit), cast.the_method(it.method), it.motive.name]
+    clues.all(clue => clue.allows(it)) and not words.any(word => out.has(word))
+  })
 }

@@ -142,7 +142,7 @@ view Aquarium() {
 
 // It spreads a little further with every chapter, and takes its color from its taste.
 view Puddle(clues: [Clue]) {
-  color: Literal = match clues.first() {
+  color: Literal = match clues.first_where(clue => clue.inquiry == :water) {
     some(:icy_water) => "#d9f3fb"
     some(:salt_water) => "#5fc2c2"
     some(:muddy_water) => "#8c9a5b"

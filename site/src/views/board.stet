@@ -58,7 +58,7 @@ pub view Board(commission: Commission, clues: [Clue], shows_strokes: Bool, previ
       if @standing is [verdict] { <RedString verdict={verdict}/> }
     </svg>
     <Legend motives={@tally.motives}/>
-    <Caption subject={@subject} clues={clues}/>
+    <Caption subject={@subject} commission={commission} clues={clues}/>
   </section>
 }
 

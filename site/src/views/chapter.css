@@ -15,7 +15,7 @@
   line-height: 1.4;
 }
 
-.note em { color: var(--oxblood); }
+.note em, .rulings strong { color: var(--oxblood); }
 
 h3 { margin: 0; font-size: 1.05rem; }
 h3 span { color: var(--oxblood); font-style: italic; font-weight: normal; }

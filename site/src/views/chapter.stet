@@ -4,23 +4,32 @@ import ../rules/clues { Clue, Inquiry, left_by }
 import ../rules/commission { Commission }
 import ../rules/library { reach }
 import ../rules/story { Story }
-import ../rules/tally { ruled_out }
+import ../rules/tally { in_play, ruled_out }
+import ../words/commissions { rulings }
 import ../words/findings { finding }
 import ../words/inquiries { opening }
-import ../words/phrases { chapter_name, closure, consequence }
+import ../words/phrases { chapter_name, closure, consequence, in_words }
 import ./offer { OfferCard }
 import ./parts { NextButton, PageTitle }
 import ./reasoning { Reasoning }
 
 pub view Prologue(commission: Commission, is_own: Bool, on.next) {
+  field = in_play(left_by(commission, []))
+
   <PageTitle kicker="Prologue" title="In Which a Swan Leaves a Puddle"/>
   <p class="prose opening">
     "The Admiral had won the Crystal Swan again. At seven it stood in the trophy room of Highwater "
     "Hall. At eight the butler locked the door, and he slept with the key. At dawn the pedestal was "
     "bare, and a puddle was spreading across the floor."
   </p>
+  if commission != :original {
+    <p class="prose rulings">
+      for ruling in rulings(commission) { <strong>{ruling.denial}</strong> " {ruling.reason} " }
+    </p>
+  }
   <p class="prose">
-    "One of six guests took it, in one of six ways, for one of four reasons. Nobody knows which. "
+    "One of {in_words(field.guests.size)} guests took it, in one of {in_words(field.methods.size)} ways, "
+    "for one of {in_words(field.motives.size)} reasons. Nobody knows which. "
     <em>"Not even this page."</em>
   </p>
   <p class="brief">

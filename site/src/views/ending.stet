@@ -24,6 +24,7 @@ pub view Ending(story: Story, on.follow: List<Clue>?) {
     "“There were {left_by(story.commission, []).size} ways in which this might have happened,” said Inspector Dowse. "
     "“I shall tell you nothing that you do not already know.”"
   </p>
+  if closing.premise(story.commission) is some(words) { <p class="prose premise">"“{words}”"</p> }
   <RedHerrings herrings={summation.red_herrings} story={story}/>
   <ol class="argument">
     for at, clue in cited key clue {

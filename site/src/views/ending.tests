@@ -1,5 +1,7 @@
 import test_tabs { css, open_tab }
-import ../helpers { expect_standing, finish, is_standing, long_book, short_book, supply }
+import ../helpers {
+  expect_standing, finish, is_standing, long_book, short_book, supply, winning_book,
+}
 
 with test_tabs
 
@@ -69,4 +71,22 @@ test "the board doesn't follow the argument of a book that another tab has repla
   expect tab.texts(css("#page-title")) == ["The Case of the Late Quotation"]
   expect_standing(tab, 1)
   expect is_standing(tab, "teal diving_suit revenge")
+}
+
+test "a commission's summation starts from its count, and no step rules out again what it did" {
+  tab = finish(winning_book, at: "/?commission=1")
+  expect tab.has_text(css(".leaf"), "There were 100 ways")
+  expect tab.texts(css(".premise"))
+    == ["“I take as given what was ruled out before I came: Canon Teal and the otter.”"]
+  expect tab.texts(css(".herring .chapter")) == ["Ch. 1", "Ch. 6"]
+  expect tab.texts(css(".argument .chapter")) == ["Ch. 2", "Ch. 4", "Ch. 3", "Ch. 5", "Ch. 7"]
+  expect tab.texts(css(".argument .left b")) == ["60", "24", "12", "3", "1"]
+  expect tab.texts(css(".argument li:nth-child(2) em"))
+    == ["That clears Lady Heron and Freddie Snipe, and rules out the diving suit."]
+  expect tab.texts(css(".accusation h3"))
+    == ["“It was Lola Plover, with the ice key, for revenge.”"]
+
+  tab.hover(css(".argument li:nth-child(1)"))
+  expect_standing(tab, 60)
+  expect tab.count(css(".mark.struck")) == 40
 }

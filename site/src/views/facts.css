@@ -23,6 +23,20 @@ h3, p, li { margin: 0; }
 h3 { font-size: 1.1rem; }
 article p, li { font-size: 0.95rem; line-height: 1.3; }
 
+.rulings {
+  display: grid;
+  gap: 0.25rem;
+  margin-top: 0.7rem;
+  padding: 0.6rem 0.9rem;
+  background: #fffaf0;
+  border-left: 3px solid var(--oxblood);
+  box-shadow: 0 1px 3px #0003;
+  line-height: 1.3;
+}
+
+.rulings strong, h3 small { color: var(--oxblood); }
+h3 small { font-style: italic; font-weight: normal; white-space: nowrap; }
+
 .traits { display: flex; flex-wrap: wrap; gap: 0.25rem; margin-top: 0.35rem; }
 .badge { color: var(--ink); background: #ebe0c6; }
 .large-suit { display: grid; place-items: center; font-size: 3rem; }

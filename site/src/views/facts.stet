@@ -2,8 +2,10 @@
 import widgets/tabs
 import ../art/emblems { MethodSign, SuitIcon }
 import ../art/people { Cameo }
+import ../rules/commission { Commission }
 import ../rules/solutions { Guest, Method, Motive }
 import ../words/cast
+import ../words/commissions { full_name, rulings }
 import ./parts { Folder }
 
 table Section | label: Str {
@@ -12,13 +14,14 @@ table Section | label: Str {
   motives     | "The motives"
 }
 
-pub view Facts(on.close) {
+pub view Facts(commission: Commission, on.close) {
   var section = Section.guests
 
   <Folder title="The Facts of the Case" on.close={on.close()}>
     <p>
       "The Inspector knows all this before she begins. The innocent always tell the truth, and the thief may not."
     </p>
+    if commission != :original { <Rulings commission={commission}/> }
     <tabs.Tabs
       id="facts"
       aria-label="Facts"
@@ -31,20 +34,39 @@ pub view Facts(on.close) {
     <tabs.Panel id="facts">
       <div class="entries">
         match @section {
-          :guests => for guest in Guest.all { <GuestEntry guest={guest}/> }
-          :methods => for method in Method.all { <MethodEntry method={method}/> }
-          :motives => for motive in Motive.all { <MotiveEntry motive={motive}/> }
+          :guests => for guest in Guest.all {
+            <GuestEntry guest={guest} is_out={commission.guest == guest}/>
+          }
+          :methods => for method in Method.all {
+            <MethodEntry method={method} is_out={commission.method == method}/>
+          }
+          :motives => for motive in Motive.all {
+            <MotiveEntry motive={motive} is_out={commission.motive == motive}/>
+          }
         }
       </div>
     </tabs.Panel>
   </Folder>
 }
 
-view GuestEntry(guest: Guest) {
+view Rulings(commission: Commission) {
+  <div class="rulings">
+    <h3>{full_name(commission)}</h3>
+    for ruling in rulings(commission) { <p><strong>{ruling.denial}</strong> " {ruling.reason}"</p> }
+  </div>
+}
+
+view Heading(name: Str, is_out: Bool) {
+  <h3>
+    if is_out { <s>{name}</s> " " <small>"ruled out"</small> } else { {name} }
+  </h3>
+}
+
+view GuestEntry(guest: Guest, is_out: Bool) {
   <article data-entry={guest.name}>
     <svg viewBox="-53 -53 106 106" aria-hidden="true"><Cameo guest={guest}/></svg>
     <div>
-      <h3>{cast.name(guest)}</h3>
+      <Heading name={cast.name(guest)} is_out={is_out}/>
       <p>{cast.sketch(guest)}</p>
       <p class="traits">
         <span class="badge">
@@ -67,11 +89,11 @@ view GuestEntry(guest: Guest) {
   </article>
 }
 
-view MethodEntry(method: Method) {
+view MethodEntry(method: Method, is_out: Bool) {
   <article data-entry={method.name}>
     <svg viewBox="-28 -28 56 56" aria-hidden="true"><MethodSign method={method}/></svg>
     <div>
-      <h3>{cast.method_label(method)}</h3>
+      <Heading name={cast.method_label(method)} is_out={is_out}/>
       <p>{cast.how_it_works(method)}</p>
       <p class="traits">
         <span class="badge">
@@ -88,11 +110,11 @@ view MethodEntry(method: Method) {
   </article>
 }
 
-view MotiveEntry(motive: Motive) {
+view MotiveEntry(motive: Motive, is_out: Bool) {
   <article data-entry={motive.name}>
     <span class="large-suit"><SuitIcon motive={motive}/></span>
     <div>
-      <h3>{cast.motive_label(motive)}</h3>
+      <Heading name={cast.motive_label(motive)} is_out={is_out}/>
       <p>{cast.temptation(motive)}</p>
     </div>
   </article>

@@ -1,9 +1,11 @@
-// The words that join the summation together. None of them states a fact about the crime.
+// The words that join the summation together. None of them states a new fact about the crime.
 import ../rules/clues { Clue }
+import ../rules/commission { Commission }
 import ../rules/solutions { Guest, Solution }
 import ../rules/summation { chapter_of_lie }
+import ./commissions { rulings }
 import ./findings { finding }
-import ./phrases { chapter_name }
+import ./phrases { and_list, chapter_name }
 
 // A book is named for its last clue, so that its title doesn't give the thief away.
 pub fn subject(clues: [Clue]) -> Text {
@@ -13,6 +15,13 @@ pub fn subject(clues: [Clue]) -> Text {
 pub fn title(clues: [Clue]) -> Text { "The Case of the {subject(clues)}" }
 
 expect title([:salt_water, :silent_dog]) == "The Case of the Incurious Dog"
+
+// What she takes as given, if the commission rules anything out.
+pub fn premise(commission: Commission) -> Text? {
+  subjects = rulings(commission).map(ruling => ruling.subject)
+  if subjects.is_empty() { return none }
+  "I take as given what was ruled out before I came: {and_list(subjects)}."
+}
 
 // What she says before a step of her argument, where it changes direction.
 pub fn lead_in(previous: Clue?, clue: Clue, culprit: Guest) -> Text? {

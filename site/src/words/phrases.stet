@@ -6,6 +6,8 @@ const number_words: List<Text> = ["One", "Two", "Three", "Four", "Five", "Six", 
 
 pub fn chapter_name(chapter: Int) -> Text { "Chapter {number_words[chapter - 1]}" }
 
+pub fn in_words(count: Int) -> Text { number_words[count - 1].lower_ascii() }
+
 // What's said when the case closes in this chapter.
 pub fn closure(chapter: Int, last_chapter: Int) -> Text {
   if chapter == last_chapter { return "Somebody is guilty, and not a chapter too soon!" }
