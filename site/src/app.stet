@@ -75,7 +75,7 @@ view Page() {
     }
     match @popup {
       some(:facts) => <Facts commission={@commission} on.close={@popup = none}/>
-      some(:bookcase) => <Bookcase shelf={desk.shelf} on.close={@popup = none}/>
+      some(:bookcase) => <Bookcase written={desk.written} on.close={@popup = none}/>
       none => {}
     }
     <toasts.ToastList/>

@@ -4,6 +4,7 @@ import ./damage { damage_to }
 import ./rules/clues { Clue }
 import ./rules/commission { Commission }
 import ./rules/draft { Draft, Rewrite }
+import ./rules/library { Book }
 import ./rules/salvage { salvaged_draft, salvaged_shelf, sound_draft, sound_shelf }
 import ./rules/shelf { Shelf }
 
@@ -19,7 +20,16 @@ live sixth = drawer(:sixth)
 live seventh = drawer(:seventh)
 live eighth = drawer(:eighth)
 
-pub live shelf = @original.shelf
+// Every book on the shelf, a commission at a time.
+pub live written: List<Book> = @original.books
+  + @first.books
+  + @second.books
+  + @third.books
+  + @fourth.books
+  + @fifth.books
+  + @sixth.books
+  + @seventh.books
+  + @eighth.books
 
 // Draws its children with this commission's drawer.
 pub view WithDrawer(commission: Commission, children: view(drawer)) {
@@ -77,10 +87,12 @@ pub helper drawer(commission: Commission) {
   pub live story = @draft.story(commission)
   pub live page_number = @draft.page
 
-  pub live shelf = match @shelf_damage.text {
+  live shelf = match @shelf_damage.text {
     some(text) => salvaged_shelf(commission, text, @saved_shelf.value)
     none => @saved_shelf.value
   }
+
+  pub live books = @shelf.books(commission)
 
   // Every change to the draft comes through here, so that it's made to what could be salvaged.
   fn change_draft<R: Owned>(make_change: pure fn(edit Draft) -> R) -> R {

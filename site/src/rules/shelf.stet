@@ -2,7 +2,7 @@
 import json { Json }
 import ./commission { Commission }
 import ./library { Book, books, ending_in }
-import ./solutions { Guest, Solution, all_solutions }
+import ./solutions { Solution }
 
 // A book is saved as its verdict, which is enough to tell its whole story.
 pub data Shelf { verdicts: List<Solution> = [] }
@@ -33,27 +33,9 @@ pub fn Shelf.books(self, commission: Commission) -> List<Book> {
   found
 }
 
-// The guests who have been unmasked in the last chapter.
-pub fn Shelf.trophies(self) -> List<Guest> {
-  long_books = @books(:original).filter(book => book.goes_the_distance())
-  Guest.all.filter(guest => long_books.any(book => book.verdict.culprit == guest))
-}
-
-test "a trophy needs a book of full length, and a book is counted once" {
+test "a book is counted once" {
   short = Solution { culprit: :teal, method: :diving_suit, motive: :revenge }
   long = Solution { culprit: :plover, method: :fishing_rod, motive: :fear }
   shelf = Shelf { verdicts: [long, short, long] }
   expect shelf.books(:original).map(book => book.verdict) == [long, short]
-  expect shelf.trophies() == [:plover]
-}
-
-test "a book wins the trophy of its own thief, and only if it has eight chapters" {
-  for verdict in all_solutions {
-    trophies = Shelf { verdicts: [verdict] }.trophies()
-    if ending_in(:original, verdict).clues.size == 8 {
-      expect trophies == [verdict.culprit]
-    } else {
-      expect trophies == []
-    }
-  }
 }

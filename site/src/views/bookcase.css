@@ -1,3 +1,8 @@
+section { display: grid; gap: 0.5rem; }
+section + section { padding-top: 1rem; border-top: 1px solid #cdbf9f; }
+h3, .total { margin: 0; }
+h3 { color: var(--oxblood); font-size: 1.15rem; }
+
 .books {
   --shelf-height: 15rem;
 

@@ -2,28 +2,40 @@
 import ../address
 import ../art/emblems { SuitIcon }
 import ../art/people { Cameo }
+import ../rules/commission { Commission }
 import ../rules/library { Book, books }
-import ../rules/shelf { Shelf }
+import ../rules/progress { trophies }
 import ../rules/solutions { Guest }
 import ../words/cast
 import ../words/closing
+import ../words/commissions
 import ./parts { Folder }
 
-pub view Bookcase(shelf: Shelf, on.close) {
-  written = shelf.books(:original)
-
+pub view Bookcase(written: [Book], on.close) {
   <Folder title="Your Collected Works" on.close={on.close()}>
-    <p class="total">
-      if written.is_empty() {
-        "Nothing yet. Each mystery that you finish will be kept here, and one that reaches its last chapter is bound in gilt."
-      } else {
-        "You have written {written.size} of the {books.count(book => book.commission == :original)} possible books. Take one down to read it again."
-      }
-    </p>
-    <ul class="books">
-      for book in written key book.number { <li><Spine book={book} on.open={on.close()}/></li> }
-    </ul>
-    <Trophies won={shelf.trophies()}/>
+    for commission in Commission.all {
+      group = written.filter(book => book.commission == commission)
+
+      // The original is always here, for its trophies.
+      if group.is_empty() and commission != :original { continue }
+      <section data-commission={Int(commission)}>
+        <h3>{commissions.full_name(commission)}</h3>
+        <p class="total">
+          if written.is_empty() {
+            "Nothing yet. Each mystery that you finish will be kept here, and one that reaches its last chapter is bound in gilt."
+          } else {
+            "You have written {group.size} of the {books.count(book => book.commission == commission)} possible books."
+            if not group.is_empty() { " Take one down to read it again." }
+          }
+        </p>
+        if written.is_empty() or not group.is_empty() {
+          <ul class="books">
+            for book in group key book.number { <li><Spine book={book} on.open={on.close()}/></li> }
+          </ul>
+        }
+        if commission == :original { <Trophies won={trophies(written)}/> }
+      </section>
+    }
   </Folder>
 }
 

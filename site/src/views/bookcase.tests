@@ -1,5 +1,7 @@
 import test_tabs { css, open_tab }
-import ../helpers { expect_standing, finish, long_book, short_book, supply, write }
+import ../helpers {
+  counts, expect_standing, finish, long_book, open_saved, short_book, supply, warnings, write,
+}
 
 with test_tabs
 
@@ -80,4 +82,39 @@ test "a book that's finished while the storage is full is shelved once there's r
   tab.click("Write another")
   tab.click("Your shelf")
   expect tab.texts(css(".spine .title")) == ["Late Quotation"]
+}
+
+test "the same ending under three commissions is three books, each in its own group" {
+  expect counts(finish(short_book)) == ["144", "48", "12", "1"]
+  expect counts(finish(short_book, at: "/?commission=3")) == ["90", "30", "6", "1"]
+  tab = finish(short_book, at: "/?commission=6")
+  expect counts(tab) == ["100", "40", "12", "1"]
+
+  tab.reload()
+  tab.click("Your shelf")
+  expect tab.texts(css("dialog h3"))
+    == ["The Original Case", "Commission 3: Nothing to Fear", "Commission 6: The One That Got Away"]
+  expect tab.texts(css(".total")) == [144, 90, 100].map(total => {
+    "You have written 1 of the {total} possible books. Take one down to read it again."
+  })
+
+  expect [0, 3, 6].filter_map(it => tab.attribute(css("[data-commission='{it}'] .spine"), "href"))
+    == ["?book=96", "?commission=3&book=60", "?commission=6&book=80"]
+  expect tab.count(css(".gilt")) == 0
+
+  tab.click(css("[data-commission='3'] .spine"))
+  expect counts(tab) == ["90", "30", "6", "1"] and tab.count(css("cite")) == 1
+}
+
+test "what was saved before there were commissions opens in the original, and nowhere else" {
+  tab = open_saved(
+    draft: `{"clues":["muddy_water","silent_night"],"page":2}`,
+    shelf: `{"verdicts":[{"culprit":"plover","method":"fishing_rod","motive":"fear"}]}`,
+  )
+  expect counts(tab) == ["144", "48", "24"] and warnings(tab) == []
+  tab.visit("/?commission=5")
+  expect counts(tab) == ["120"] and warnings(tab) == []
+  tab.click("Your shelf")
+  expect tab.texts(css("dialog h3")) == ["The Original Case"] and tab.count(css(".spine.gilt")) == 1
+  expect tab.texts(css("figcaption")) == ["Unmasked in the last chapter: 1 of 6"]
 }

@@ -1,16 +1,18 @@
 // The editor's verdict on a finished book, which says where a short one went wrong.
+import ../rules/commission { Commission }
 import ../rules/library { Book }
 import ../rules/mistake { Advice, Field, mistake_in }
-import ../rules/shelf { Shelf }
+import ../rules/progress { next_commission, trophies }
 import ../rules/solutions { Guest }
 import ../words/phrases { chapter_name }
 import ./bookcase { Trophies }
 import ./share { ShareButton }
 
-pub view Letter(book: Book, shelf: Shelf, on.rewrite: Int) {
+pub view Letter(book: Book, written: [Book], on.rewrite: Int, on.open: Commission) {
   last_chapter = book.commission.last_chapter
   mistake = mistake_in(book)
-  trophies = shelf.trophies()
+  unmasked = trophies(written)
+  next = next_commission(written)
 
   <aside class="letter" aria-label="A note from your editor">
     <h3>"From your editor"</h3>
@@ -25,18 +27,27 @@ pub view Letter(book: Book, shelf: Shelf, on.rewrite: Int) {
     } else {
       <p>
         "All {last_chapter} chapters, and I suspected everybody. We shall bind it in gilt. "
-        if trophies.size == Guest.all.size {
+        if book.commission != :original {
+          if next is none {
+            "That makes all eight commissions, and I have nothing left to rule out."
+          } else {
+            "The commission is won, and I have another on my desk."
+          }
+        } else if unmasked.size == Guest.all.size {
           "That makes the whole set, and the Inspector has asked for a holiday."
         } else {
           "Any of the six guests can be unmasked in the last chapter. Could you manage them all?"
         }
       </p>
-      <Trophies won={trophies}/>
+      if book.commission == :original { <Trophies won={unmasked}/> }
     }
   </aside>
   <footer class="page-foot">
     <ShareButton book={book}/>
     <button class.primary={mistake is none} on.click={on.rewrite(1)}>"Write another"</button>
+    if mistake is none and next is some(commission) {
+      <button on.click={on.open(commission)}>"Open Commission {Int(commission)}"</button>
+    }
     if mistake?.chapter is some(chapter) {
       <button class="primary" on.click={on.rewrite(chapter)}>
         "Rewrite from {chapter_name(chapter)}"

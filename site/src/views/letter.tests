@@ -1,5 +1,10 @@
-import test_tabs { css, open_tab }
-import ../helpers { expect_standing, finish, long_book, offer, short_book, supply, write }
+import json
+import test_tabs { BrowserTab, css, open_tab }
+import ../helpers {
+  counts, expect_standing, finish, long_book, offer, short_book, supply, winning_book, write,
+}
+import ../rules/library { books }
+import ../rules/shelf { Shelf }
 
 with test_tabs
 
@@ -74,4 +79,52 @@ test "a book of eight chapters is accepted, and another can be begun" {
   tab.click("Write another")
   expect tab.texts(css(".kicker")) == ["Chapter One"]
   expect_standing(tab, 144)
+}
+
+test "a commission's letter wants its own length, and compares with the best offer that could last" {
+  tab = finish(["icy_water", "empty_corridor", "teal_slips"], at: "/?commission=3")
+  expect tab.texts(css(".letter p")) == [
+    "Ingenious, but it’s over in 3 chapters, and we are paying for 7. "
+      + "It was your clue in Chapter Three that let her finish early. It left 1 solution and 1 "
+      + "suspect. Another would have left 8 solutions and 4 suspects, and could have gone the "
+      + "distance. You gave away too much: the larger number was the safer one here.",
+  ]
+  expect not tab.is_visible("Open Commission 1")
+}
+
+test "a full-length book wins its commission and no trophy, and the button opens the next" {
+  tab = finish(winning_book, at: "/?commission=1")
+  expect tab.has_text(css(".letter"), "All 7 chapters") and tab.count(css(".trophies")) == 0
+  tab.click("Lend it to a friend")
+  expect (tab.copied() else "").ends_with("/?commission=1&book=18")
+
+  tab.click("Your shelf")
+  expect tab.texts(css(".spine.gilt small")) == ["7 ch."]
+  expect tab.texts(css("figcaption")) == ["Unmasked in the last chapter: 0 of 6"]
+  tab.click("Close")
+
+  tab.click("Open Commission 2")
+  expect tab.address() == "/?commission=2" and counts(tab) == ["75"]
+  expect tab.is_focused(css("#page-title"))
+}
+
+// Has another tab shelve a full-length book in each of these commissions.
+fn win(tab: BrowserTab, numbers: [Int]) {
+  for number in numbers {
+    book = books.first_where(it => Int(it.commission) == number and it.goes_the_distance())
+      else panic("every commission can be won")
+    tab.store(:local, "commission-{number}/shelf", json.encode(Shelf { verdicts: [book.verdict] }))
+  }
+}
+
+test "the button opens the first commission that isn't won, and goes when all eight are" {
+  tab = finish(long_book)
+  expect tab.is_visible("Open Commission 1")
+  win(tab, [1, 2, 4, 8])
+  expect tab.is_visible("Open Commission 3")
+  win(tab, [3, 5, 6, 7])
+  expect tab.texts(css(".page-foot button")) == ["Lend it to a friend", "Write another"]
+
+  other = finish(winning_book, at: "/?commission=1")
+  expect other.has_text(css(".letter"), "That makes all eight commissions")
 }

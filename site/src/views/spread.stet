@@ -1,8 +1,10 @@
 // The open book, with the board beside it.
+import router
 import ../address
 import ../art/room { Room }
 import ../desk { drawer }
 import ../rules/clues { Clue, Inquiry }
+import ../rules/commission { Commission }
 import ../rules/draft { page_of }
 import ../rules/library { ending_in }
 import ../rules/story { Story }
@@ -101,8 +103,9 @@ pub view Spread(story: Story, page_number: Int, own: drawer?, on.turn: Int) {
             } else if story.verdict() is some(verdict) {
               <Letter
                 book={ending_in(story.commission, verdict)}
-                shelf={desk.shelf}
+                written={desk.written}
                 on.rewrite={rewrite_from(value, offers_undo: false)}
+                on.open={open(value)}
               />
             }
           }
@@ -118,6 +121,11 @@ pub view Spread(story: Story, page_number: Int, own: drawer?, on.turn: Int) {
       />
     </div>
   </main>
+}
+
+fn open(commission: Commission) {
+  router.push(address.of_own_book(commission))
+  show_page()
 }
 
 fn show_page() {

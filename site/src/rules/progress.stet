@@ -1,0 +1,41 @@
+// What the reader has won. `written` is every book on the shelf, of whichever commission.
+import ./commission { Commission }
+import ./library { Book }
+import ./solutions { Guest }
+
+// The guests who have been unmasked in the original's last chapter.
+pub fn trophies(written: [Book]) -> List<Guest> {
+  claim every guest: Guest {
+    result.has(guest) == any book in written {
+      book.commission == :original and book.clues.size == 8 and book.verdict.culprit == guest
+    }
+  }
+
+  Guest.all.filter(
+    guest => written.any(book => wins(book, :original) and book.verdict.culprit == guest)
+  )
+}
+
+fn wins(book: Book, commission: Commission) -> Bool {
+  book.commission == commission and book.goes_the_distance()
+}
+
+pub fn is_won(commission: Commission, written: [Book]) -> Bool {
+  claim result == any book in written {
+    book.commission == commission and book.clues.size == commission.last_chapter
+  }
+
+  written.any(book => wins(book, commission))
+}
+
+// The first of the eight that hasn't been won.
+pub fn next_commission(written: [Book]) -> Commission? {
+  claim if result is some(next) { next != :original and not is_won(next, written) }
+  claim every other: Commission {
+    if other != :original and not is_won(other, written) {
+      result is some(next) and Int(next) <= Int(other)
+    }
+  }
+
+  Commission.all.first_where(it => it != :original and not is_won(it, written))
+}
