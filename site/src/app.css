@@ -35,4 +35,6 @@ h1 { margin: 0; color: var(--gold); font-size: 1.55rem; font-style: italic; font
 @media (max-width: 36rem) {
   .masthead { justify-content: center; padding-inline: 0.6rem; }
   .commission { margin: 0; }
+  .tools { flex-wrap: wrap; justify-content: center; gap: 0; }
+  .tools > * { gap: 0.25rem; padding-inline: 0.35rem; font-size: 0.9rem; }
 }

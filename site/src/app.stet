@@ -10,6 +10,7 @@ import ./rules/library { Book }
 import ./rules/salvage { readable_clues, readable_verdicts }
 import ./rules/story { Story }
 import ./views/bookcase { Bookcase }
+import ./views/catalogue { Catalogue }
 import ./views/facts { Facts }
 import ./views/spread { Spread }
 import ./words/closing
@@ -17,7 +18,7 @@ import ./words/commissions
 
 const config = site.Config { base: "./" }
 
-type Popup = facts | bookcase
+type Popup = facts | catalogue | bookcase
 
 view Page() {
   var popup: Popup? = none
@@ -37,6 +38,9 @@ view Page() {
       <div class="tools">
         <button class="ghost" on.click={@popup = :facts}>
           <Icon name={icons.users}/>"The facts"
+        </button>
+        <button class="ghost" on.click={@popup = :catalogue}>
+          <Icon name={icons.scroll_text}/>"Commissions"
         </button>
         <button class="ghost" on.click={@popup = :bookcase}>
           <Icon name={icons.library}/>"Your shelf"
@@ -75,6 +79,7 @@ view Page() {
     }
     match @popup {
       some(:facts) => <Facts commission={@commission} on.close={@popup = none}/>
+      some(:catalogue) => <Catalogue current={@commission} on.close={@popup = none}/>
       some(:bookcase) => <Bookcase written={desk.written} on.close={@popup = none}/>
       none => {}
     }

@@ -1,5 +1,5 @@
 import test_tabs { css, open_tab }
-import ./helpers { expect_standing, is_standing, long_book, offer, supply, write }
+import ./helpers { expect_standing, is_standing, long_book, offer, supply, winning_book, write }
 
 with test_tabs
 
@@ -175,17 +175,18 @@ test "a double click doesn't choose a clue on the next page" {
 
 test "every page fits a small phone" {
   set_time_limit(2m)
-  tab = open_tab("/")
+  (address, clues) = each(("/", long_book), ("/?commission=1", winning_book))
+  tab = open_tab(address)
   tab.resize(340, 700)
   root = css("html")
   expect not tab.overflows_horizontally(root)
   tab.click("Send for the Inspector")
   expect not tab.overflows_horizontally(root)
-  supply(tab, long_book)
+  supply(tab, clues)
   expect not tab.overflows_horizontally(root)
   tab.click("Gather the guests")
   expect not tab.overflows_horizontally(root)
-  for popup in ["The facts", "Your shelf"] {
+  for popup in ["The facts", "Commissions", "Your shelf"] {
     tab.click(popup)
     expect not tab.overflows_horizontally(css("dialog"))
     tab.click("Close")

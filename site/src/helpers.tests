@@ -46,6 +46,12 @@ pub fn expect_standing(tab: BrowserTab, count: Int) {
   expect tab.count(css(".mark.standing")) + tab.count(css(".mark.threatened")) == count
 }
 
+// Goes to a commission without a reload. The original is 0.
+pub fn switch_to(tab: BrowserTab, number: Int) {
+  tab.click("Commissions")
+  tab.click(css("li:nth-child({number + 1}) .cover"))
+}
+
 // The numbers on the chapters' tabs.
 pub fn counts(tab: BrowserTab) -> List<Text> { tab.texts(css("nav b")) }
 

@@ -2,6 +2,7 @@
 import ./commission { Commission }
 import ./library { Book }
 import ./solutions { Guest }
+import ./story { Story }
 
 // The guests who have been unmasked in the original's last chapter.
 pub fn trophies(written: [Book]) -> List<Guest> {
@@ -38,4 +39,17 @@ pub fn next_commission(written: [Book]) -> Commission? {
   }
 
   Commission.all.first_where(it => it != :original and not is_won(it, written))
+}
+
+pub type Progress = not_begun | begun | won
+
+// `story` is the commission's book in progress. A short book on the shelf is a beginning too.
+pub fn progress_of(story: Story, written: [Book]) -> Progress {
+  claim (result == :won) == is_won(story.commission, written)
+  claim (result == :not_begun)
+    == (story.clues.is_empty() and every book in written { book.commission != story.commission })
+
+  if is_won(story.commission, written) { return :won }
+  has_book = written.any(book => book.commission == story.commission)
+  if has_book or not story.clues.is_empty() { :begun } else { :not_begun }
 }
