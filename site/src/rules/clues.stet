@@ -193,7 +193,7 @@ pub fn left_by(commission: Commission, clues: [Clue]) -> List<Solution> {
   claim is_exactly_left(result, commission, clues)
   claim result == fitting(commission, clues)
 
-  var standing = all_solutions.filter(solution => commission.allows(solution))
+  var standing = commission.solutions()
   for at, clue in clues {
     invariant is_exactly_left(standing, commission, clues[..at])
 

@@ -1,5 +1,5 @@
 // The editor's commissions. Each is the same mystery, with some things ruled out from the start.
-import ./solutions { Guest, Method, Motive, Solution }
+import ./solutions { Guest, Method, Motive, Solution, all_solutions }
 
 // The guest, the method and the motive are those that are ruled out. No story runs longer than the
 // last chapter, and the reader's aim is to write one that runs that long.
@@ -17,6 +17,21 @@ pub table Commission | guest: Guest? | method: Method? | motive: Motive? | last_
 
 pub fn Commission.allows(self, solution: Solution) -> Bool {
   @guest != solution.culprit and @method != solution.method and @motive != solution.motive
+}
+
+// The solutions that are standing when the Inspector arrives.
+pub fn Commission.solutions(self) -> List<Solution> {
+  claim result == all_solutions.filter(solution => @allows(solution))
+  claim every solution: Solution {
+    result.count(other => other == solution) == if @allows(solution) { 1 } else { 0 }
+  }
+
+  var kept = List<Solution>()
+  for solution in all_solutions {
+    if @allows(solution) { kept.push(solution) }
+  }
+
+  kept
 }
 
 // The eight are numbered from 1. The original has no number.

@@ -1,7 +1,8 @@
-// The proof that no story runs past its commission's last chapter. The build searches every story,
-// and the search's claim says what its answer means.
+// The proofs that no story runs past its commission's last chapter, and that some story reaches it.
+// The build searches every story, and the search's claim says what its answer means.
 import ./clues { Clue, fitting }
 import ./commission { Commission }
+import ./library { books }
 import ./story { Story, can_follow, is_playable }
 
 // Whatever the reader chooses, the case is closed by the end of the last chapter.
@@ -40,10 +41,26 @@ fn always_closes(story: Story, chapters: u8) -> Bool {
   claim if result { closes_within(story.commission, story.clues, chapters) }
 
   if chapters == 0 { return story.is_closed() }
-  for offer in story.offers() {
+  offers = story.offers()
+  for at, offer in offers {
+    invariant every tried in offers[..at] {
+      closes_within(story.commission, story.clues + [tried.clue], chapters - 1)
+    }
+
     var longer = story
     longer.supply(offer.clue)
+    prove longer.commission == story.commission and longer.clues == story.clues + [offer.clue]
     if not always_closes(longer, chapters - 1) { return false }
+  }
+
+  prove every clue: Clue {
+    if can_follow(story.commission, story.clues, clue) { offers.any(offer => offer.clue == clue) }
+  }
+
+  prove every clue: Clue {
+    if can_follow(story.commission, story.clues, clue) {
+      closes_within(story.commission, story.clues + [clue], chapters - 1)
+    }
   }
 
   true
@@ -69,4 +86,18 @@ proof fn stays_in_time(commission: Commission, clues: [Clue], written: Int) {
   if written == 0 { return }
   stays_in_time(commission, clues, written - 1)
   prove can_follow(commission, clues[..written - 1], clues[written - 1])
+}
+
+// A Story is always one that a reader could have written, so these show that each can be won.
+const winners: List<Story> = Commission.all.filter_map(commission => {
+  book = try books.first_where(it => it.commission == commission and it.goes_the_distance())
+  Story.replay(commission, book.clues)
+})
+
+claim every commission: Commission {
+  winners.any(
+    story => story.commission == commission
+      and story.is_closed()
+      and story.clues.size == commission.last_chapter
+  )
 }

@@ -70,6 +70,8 @@ pub fn reach(commission: Commission, clues: [Clue]) -> Size {
 
 // The chapter whose clue put the last chapter out of reach, if one did.
 pub fn Book.turning_point(self) -> Int? {
+  claim if result is some(chapter) { 1 <= chapter <= @clues.size }
+
   for chapter in 1..=@clues.size {
     if reach(@commission, @clues[..chapter]) < @commission.last_chapter { return chapter }
   }

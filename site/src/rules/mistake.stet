@@ -55,10 +55,16 @@ pub fn mistake_in(book: Book) -> Mistake? {
   earlier = book.clues[..chapter - 1]
   lasting =
     books.filter(other => other.goes_the_distance() and other.begins(book.commission, earlier))
-  fields = lasting.map(other => field_left_by(book.commission, other.clues[..chapter]))
-  missed = fields.max_by(field => (field.solutions, field.suspects))
-    else panic("the last chapter was in reach until the turning point")
-  Mistake { chapter, taken: field_left_by(book.commission, book.clues[..chapter]), missed }
+  best = lasting.max_by(other => {
+    field = field_left_by(book.commission, other.clues[..chapter])
+    (field.solutions, field.suspects)
+  }) else panic("the last chapter was in reach until the turning point")
+
+  Mistake {
+    chapter,
+    taken: field_left_by(book.commission, book.clues[..chapter]),
+    missed: field_left_by(book.commission, best.clues[..chapter]),
+  }
 }
 
 pub type Advice = keep_more_solutions | keep_more_suspects | ask_the_editor

@@ -38,6 +38,14 @@ pub fn Story.new(commission: Commission) -> Story {
   Story { commission, clues: [], standing: left_by(commission, []) }
 }
 
+// What a commission rules out is never counted, and so is never accused.
+pub proof fn stays_ruled_out(story: Story, solution: Solution) {
+  require story.standing.has(solution)
+  claim story.commission.guest != solution.culprit
+  claim story.commission.method != solution.method
+  claim story.commission.motive != solution.motive
+}
+
 pub fn Story.is_closed(self) -> Bool { @standing.size == 1 }
 
 // What happened, once only one solution is left.

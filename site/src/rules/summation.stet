@@ -15,6 +15,13 @@ pub fn sum_up(story: Story) -> Summation? {
   // The verdict agrees with the commission, and with every clue.
   claim if result is some(it) { fits(story.commission, story.clues, it.verdict) }
 
+  // She never accuses a guest, a method or a motive that was ruled out before she came.
+  claim if result is some(it) {
+    story.commission.guest != it.verdict.culprit
+      and story.commission.method != it.verdict.method
+      and story.commission.motive != it.verdict.motive
+  }
+
   // She mentions every one of the reader's clues, and no other.
   claim if result is some(it) {
     every clue: Clue {

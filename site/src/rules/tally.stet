@@ -9,6 +9,8 @@ pub fn in_play(standing: [Solution]) -> Tally {
     result.guests.has(guest) == standing.any(it => it.culprit == guest)
   }
 
+  claim result.guests.size == Guest.all.count(guest => standing.any(it => it.culprit == guest))
+
   claim every method: Method {
     result.methods.has(method) == standing.any(it => it.method == method)
   }
