@@ -54,10 +54,6 @@ fn always_closes(story: Story, chapters: u8) -> Bool {
   }
 
   prove every clue: Clue {
-    if can_follow(story.commission, story.clues, clue) { offers.any(offer => offer.clue == clue) }
-  }
-
-  prove every clue: Clue {
     if can_follow(story.commission, story.clues, clue) {
       closes_within(story.commission, story.clues + [clue], chapters - 1)
     }
