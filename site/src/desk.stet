@@ -51,6 +51,9 @@ fn key_of(name: Str, commission: Commission) -> Text {
   if commission == :original { name } else { "commission-{Int(commission)}/{name}" }
 }
 
+// Each one shows that there's room again, so every drawer then tries any save that was refused.
+var successful_saves = 0
+
 // One commission's book in progress, and its part of the shelf.
 pub helper drawer(commission: Commission) {
   // A slot puts text aside before it replaces it only if it can't read it. So these read nothing
@@ -104,7 +107,16 @@ pub helper drawer(commission: Commission) {
 
     outcome = @saved_draft.change(make_change)
     @draft_damage.look_again()
+    if not @saved_draft.has_failed { @successful_saves += 1 }
     outcome
+  }
+
+  task retry_draft {
+    restart on @successful_saves
+
+    if @saved_draft.has_failed {
+      change_draft(_ => {})
+    }
   }
 
   pub fn turn_to(page: Int) { change_draft(it => it.page = page) }
@@ -139,7 +151,7 @@ pub helper drawer(commission: Commission) {
   // in a crash, when the draft's isn't. So this looks again as the page opens, and at every turn of
   // it.
   task shelve {
-    restart on @draft
+    restart on @draft, @successful_saves
 
     finished = @story.verdict()
     is_missing = finished is some(verdict) and not @shelf.verdicts.has(verdict)

@@ -131,3 +131,23 @@ test "a finished book that a crash kept off the shelf is shelved, whichever comm
   tab.click("Your shelf")
   expect tab.attribute(css(".spine"), "href") == "?commission=6&book=80"
 }
+
+test "a refused save is made good by the next that works, even in another commission" {
+  tab = write([], at: "/?commission=3")
+  tab.set_storage_full(true)
+  supply(tab, short_book)
+  switch_to(tab, 6)
+
+  // The retry mustn't replace a book that another tab has saved meanwhile.
+  is_overtaken = each(false, true)
+  tab.set_storage_full(false)
+  if is_overtaken {
+    tab.store(:local, "commission-3/draft", `{"clues":["icy_water"],"page":1}`, is_heard: false)
+  }
+
+  tab.click("Send for the Inspector")
+  tab.visit("/?commission=3")
+  expect counts(tab).size == if is_overtaken { 2 } else { 4 }
+  tab.click("Your shelf")
+  expect tab.attribute(css(".spine"), "href") == "?commission=3&book=60"
+}
