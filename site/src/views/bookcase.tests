@@ -1,7 +1,9 @@
-import test_tabs { css, open_tab }
+import json
+import test_tabs { css, open_blank_tab, open_tab }
 import ../helpers {
   counts, expect_standing, finish, long_book, open_saved, short_book, supply, warnings, write,
 }
+import ../rules/shelf { Shelf }
 
 with test_tabs
 
@@ -117,4 +119,19 @@ test "what was saved before there were commissions opens in the original, and no
   tab.click("Your shelf")
   expect tab.texts(css("dialog h3")) == ["The Original Case"] and tab.count(css(".spine.gilt")) == 1
   expect tab.texts(css("figcaption")) == ["Unmasked in the last chapter: 1 of 6"]
+}
+
+test "a shelf of all 904 books has each in its own group" {
+  tab = open_blank_tab()
+  for commission in Commission.all {
+    key = if commission == :original { "shelf" } else { "commission-{Int(commission)}/shelf" }
+    tab.store(:local, key, json.encode(Shelf { verdicts: commission.solutions() }))
+  }
+
+  tab.visit("/")
+  tab.click("Your shelf")
+  groups = Commission.all.map(it => "[data-commission='{Int(it)}']")
+  expect groups.map(it => tab.count(css("{it} .spine")))
+    == [144, 100, 75, 90, 100, 120, 100, 100, 75]
+  expect groups.map(it => tab.count(css("{it} .gilt"))) == [8, 20, 10, 8, 6, 4, 2, 2, 2]
 }
