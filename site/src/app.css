@@ -32,9 +32,13 @@ h1 { margin: 0; color: var(--gold); font-size: 1.55rem; font-style: italic; font
 .notice a { color: var(--gold); outline-color: var(--gold); }
 #top:has(.notice) { --spread-height: clamp(32rem, min(100dvh - 6.9rem, 60vw), 50rem); }
 
+@media (max-width: 56rem) {
+  .masthead:has(.commission) { justify-content: center; }
+  .commission { margin: 0; }
+}
+
 @media (max-width: 36rem) {
   .masthead { justify-content: center; padding-inline: 0.6rem; }
-  .commission { margin: 0; }
   .tools { flex-wrap: wrap; justify-content: center; gap: 0; }
   .tools > * { gap: 0.25rem; padding-inline: 0.35rem; font-size: 0.9rem; }
 }
