@@ -15,8 +15,9 @@ of the six guests as the thief.
 - **Ask your editor** says how long each choice can last, and **Why this inquiry?** shows the
   Inspector's working.
 - **The facts** has everything that's known before the first chapter.
+- **Commissions** has eight more puzzles, which are described below.
 - **Your shelf** keeps the books that you finish, and a link lends one to a friend. The shelf and the
-  book in progress are saved in your browser.
+  books in progress are saved in your browser.
 
 It's written in Stet, whose pages are experimental, and has only been tried in Chromium. These need
 Node 22.15 or later:
@@ -57,17 +58,29 @@ with nothing ruled out is the original case. **Commissions** lists all nine, and
   book gives a notice and your own book for that commission. An unknown commission gives a notice and
   your own original book.
 
+**A question for the owner.** In the first commission, the dog's step still quotes its clue: "It was
+not the otter, nor the diving suit, nor one of the Admiral's family." Only her conclusion leaves the
+otter out. Should a clue's own words be trimmed to the commission too?
+
 ## The rules, and how they're checked
 
-The proofs are about the code in site/src/rules, and take `Clue.allows` as saying what each clue
-means. That the page shows their answers is only tested. One test plays through every position of the
-game, and reads back the offers, the hints, the notebook, the board and the summation.
+Each rule holds in the original and in all eight commissions. The proofs are about the code in
+site/src/rules. They take `Clue.allows` as saying what each clue means, and the table `Commission` as
+saying what's ruled out. That the page shows their answers is only tested. One test plays through
+every position of all nine, and reads back the offers, the hints, the notebook, the board and the
+summation.
 
-**Every offered clue leaves at least one solution standing, and the count is exact.** It's proved
-that the solutions standing are just those that fit every clue so far, each counted once, and that
-there's always at least one. An offer's number is the number that's left if you take it. Every
-result of the inquiry that's still possible is offered once, and each rules something out. Whatever
-you choose, the case is closed by the end of Chapter Eight.
+**Every commission can be won, and what it rules out is never counted or accused.** It's proved that
+each has a story that a reader could write and that closes in its last chapter, that no story runs
+longer, and that no solution standing, and no verdict, has its guest, method or motive. It's also
+proved which books win a commission or a trophy, when a commission is begun, and which comes next.
+That the table is the editor's, and that no step rules a thing out again, is only tested.
+
+**Every offered clue leaves at least one solution standing, and the count is exact.** It's proved that
+the solutions standing are just those that fit the commission and every clue so far, each counted
+once, and that there's always at least one. An offer's number is the number that's left if you take
+it. Every result of the inquiry that's still possible is offered once, and each rules something out.
+Whatever you choose, the case is closed by the end of the last chapter.
 
 **The detective picks the inquiry that best divides the solutions.** You choose the result, so "best"
 is taken to mean that its largest share is smallest. Ties go to the inquiry that leaves fewest on
@@ -77,35 +90,40 @@ exactly one result.
 
 **The final explanation agrees with every clue, and relies on no new fact.** It's proved that:
 
-- the verdict fits every clue, and the clues that her argument rests on leave no other solution;
+- the verdict fits every clue, and the clues that her argument rests on leave no other solution in
+  the commission;
 - each of your clues is either cited or set aside as a red herring, and no other clue is;
 - she needs each clue that she cites;
 - a clue clears just those guests, methods and motives that it takes out of play;
 - a lie is found just when a witness said something that an innocent could say, but wouldn't have
   said of the verdict's method and motive. That witness is always the thief.
 
-Turning those answers into sentences is only tested. All 144 summations are compared word for word
+Turning those answers into sentences is only tested. All 904 summations are compared word for word
 with a script, in site/src/script.tests, and each sentence that she quotes has to have been shown in
 a chapter or in The facts.
 
-**A saved or lent book stays the same book.** It's proved that replaying a list of clues keeps them
-all, up to the first that couldn't have been chosen, that choosing adds just that clue to the story,
-and that a verdict ends only one story. Choosing and rewriting change nothing if the saved book isn't
-the one that they're told was on the screen, as in a tab that has been asleep. Adding a book to the
-shelf loses none.
+**A saved or lent book stays the same book, in the same commission.** It's proved that replaying a
+list of clues keeps them all, up to the first that couldn't have been chosen, that choosing adds just
+that clue to the story, and that a verdict ends only one story in a commission. Choosing and rewriting
+change nothing if the saved book isn't the one that they're told was on the screen, as in a tab that
+has been asleep. Adding a book to the shelf loses none.
 
-That each number and each verdict leads to the book that was published is only tested, for all 144,
-against site/src/lent_books.txt. That a finished book reaches the shelf is only tested too, with
-refused saves, reloads and crashes at each of the presses that end one. If the browser refuses every
-save until the tab is closed, the page says so, and the book is lost.
+That each number and each verdict leads to the book that was published is only tested, for all 904,
+against lent_books.txt and lent_commissions.txt. So is reading the address, and that each commission
+keeps to its own keys, as in `commission-3/draft` and `commission-3/shelf`. The original's are `draft`
+and `shelf`. That a finished book reaches the shelf is only tested too, with refused saves, reloads
+and crashes at each of the presses that end one. A refused save is tried again after the next that
+works, in any commission. If the browser refuses every save until the tab is closed, the page says so,
+and the book is lost.
 
 **Damage to one saved book never costs you another, and you're told of it.** The shelf keeps every
 entry that can be read, in its order, even if the text around it is no longer JSON. The book in
-progress is kept up to its first clue that can't be read or couldn't have been chosen. The page says
-which of the two was damaged, for the rest of the visit, and on later ones until a save replaces the
-text. Before that happens, the text is put aside under `shelf.unread` or `draft.unread`, or with `.2`
-and so on after it. A tab that was open when the damage was done also keeps the books that it had on
-its shelf, and its own book in progress if no saved clue can be read.
+progress is kept up to its first clue that can't be read or couldn't have been chosen. A verdict that
+its commission rules out is damage too. The page says which of the two was damaged, and in which
+commission, for the rest of the visit, and on later ones until a save replaces the text. Before that
+happens, the text is put aside under its key with `.unread` after it, and then `.2` and so on. A tab
+that was open when the damage was done also keeps the books that it had on its shelf, and its own book
+in progress if no saved clue can be read.
 
 It's proved that a salvaged shelf has just the entries that were found, in order, and those that the
 tab had, and that a saved book passes as sound only if all its clues could have been chosen. Finding
@@ -113,11 +131,12 @@ the entries and the clues is only tested, with slips at every byte of a sample o
 warnings and the putting aside.
 
 **Undo gives back just the book that you had, and never destroys a newer one.** Rewrite from here acts
-at once, and Undo then stands at the top of each page of your book. It brings back the clues that
-there were before the latest rewrite, and opens the page where that was pressed. The offer ends when
-it's used, when the clues change in any tab, or on a reload. The buttons under the editor's letter
-have no Undo, since that book is on the shelf. Books are told apart by their clues, so another tab's
-turning of pages isn't a change. Nor is work that it did and took back before this tab heard of it.
+at once, and Undo then stands at the top of each page of that book, even after a look at another
+commission. It brings back the clues that there were before the latest rewrite, and opens the page
+where that was pressed. The offer ends when it's used, when the clues change in any tab, or on a
+reload. The buttons under the editor's letter have no Undo, since that book is on the shelf. Books are
+told apart by their clues, so another tab's turning of pages isn't a change. Nor is work that it did
+and took back before this tab heard of it.
 
 It's proved that a rewrite remembers just the clues that there were and its own chapter, that Undo
 brings those back if the saved clues are still the ones that the rewrite left, and that it otherwise
@@ -126,49 +145,50 @@ reached, is only tested.
 
 **Every number in the editor's letter is exact, and her advice is true of your mistake.** For a short
 book she names the chapter where it went wrong, and gives the solutions and suspects that your clue
-left, and those that the offer that could have lasted would have left. If that one left more
+left, and those that the best offer that could have lasted would have left. If that one left more
 solutions, she says that the larger number was safer. Or else, if it left more suspects, she says to
 keep plenty of those. Otherwise she says that only Ask your editor would have told you.
 
 It's proved that the four numbers are exact, that the second pair is from the same chapter of a
-full-length book that had been the same until then, and that the advice follows from them in that
-order. That she names the right chapter, and that it had just one such offer, is only tested. All 144
-letters are compared word for word.
+full-length book that had been the same until then, that no other such book left more solutions there,
+or as many and more suspects, and that the advice follows from the numbers in that order. That she
+names the right chapter is only tested. All 904 letters are compared word for word.
 
 These are only tested, though in every position of the game: that each guest can be unmasked in the
-eighth chapter, and that the editor's hints and the trophies are right. The drawings are tested on
-examples.
+original's eighth chapter, and that the editor's hints are right. The drawings are tested on examples.
 
 **No proof reads English.** A test parses each clue's meaning, with a small glossary of its own, and
 compares it with the clue's code on all 144 solutions. Other tests hold each clue's fact and the
 Inspector's own words to an approved text, look for key words in the accusation's sentences, and look
 for a few phrases by which an innocent witness would deny The facts. That the glossary and the
 approved text are right, and that the latter states nothing new, was checked by reading. So was the
-rest of the prose: the prologue, and each chapter's opening and passage.
+rest of the prose: the prologue, each chapter's opening and passage, and that no commission's reasons
+contradict a clue.
 
 ## The code
 
 | In site/src | |
 |-|-|
-| rules/ | The solutions, the clues, the detective, the story and the summation, with their claims |
+| rules/ | The solutions, the commissions, the clues, the detective, the story and the summation, with their claims |
 | words/ | The cast, and the prose of the chapters and the summation |
 | art/ | The portraits and the rooms, in SVG |
 | views/ | The book, the board and the dialogs |
-| desk.stet | What's saved |
+| address.stet | What an address asks for, and each book's link |
+| desk.stet | What's saved, in a drawer for each commission |
 | damage.stet | Notices saved text that's damaged, which rules/salvage.stet then reads |
-| lent_books.txt | The 144 books as they were published, for the tests |
+| lent_books.txt, lent_commissions.txt | The 144 and the 760 books as they were published, for the tests |
 
 The detective always makes the same choice in the same position, so each solution ends exactly one
-book, and rules/library.stet works them all out when the page is built. The clues were tuned so that
-always taking the largest number usually falls short. Changing what a clue allows, or the order of the
-inquiries or the clues, changes the books, and so would change what old links lead to. The tests
-refuse that.
+book in a commission, and rules/library.stet works them all out when the page is built. The clues were
+tuned so that in the original always taking the largest number usually falls short. Changing what a
+clue or a commission allows, or the order of the inquiries or the clues, changes the books, and so
+would change what old links lead to. The tests refuse that.
 
 The page uses Stet's look, icons, dialog, tabs and toasts. It leaves out these parts:
 
 - **tooltips,** since a mark on the board has to be readable by a tap. A caption does that job.
-- **data_table,** since the board is a drawing and the notebook is a bar chart, and neither has
-  anything to sort or filter.
+- **data_table,** since the board is a drawing, the notebook is a bar chart and the commissions are
+  nine book covers, and none has anything to sort or filter.
 - **undo,** since there's only one step to take back, and it has to be checked against the saved book.
 - **toasts for Undo and the warnings of damage,** which have to stay. A toast would cover the offers
   on a phone, and its × would be one more way to lose the chapters.
