@@ -44,8 +44,8 @@ with nothing ruled out is the original case. **Commissions** lists all nine, and
 | 8 | No Love Lost | Canon Teal, the fishing rod, love | 75 | Seven |
 
 - The Prologue and The facts say what's ruled out and why. It's never counted or accused, and the
-  summation takes it as given. A clue keeps its own words, which may mention it, but what she
-  concludes from one never does.
+  summation takes it as given. A clue keeps all its own words, in every commission. They may mention
+  what's ruled out, but she never says that a clue clears it or rules it out.
 - A book that reaches the last chapter wins its commission. Every commission can be won, and no book
   runs longer. One is begun if its book in progress has a clue, or it has a book on the shelf.
 - Under the letter for a full-length book, a button opens the first of the eight that isn't won.
@@ -58,9 +58,31 @@ with nothing ruled out is the original case. **Commissions** lists all nine, and
   book gives a notice and your own book for that commission. An unknown commission gives a notice and
   your own original book.
 
-**A question for the owner.** In the first commission, the dog's step still quotes its clue: "It was
-not the otter, nor the diving suit, nor one of the Admiral's family." Only her conclusion leaves the
-otter out. Should a clue's own words be trimmed to the commission too?
+## A cleared witness's word
+
+Four clues are a guest's unsupported word, whose meaning depends on whether that guest is the thief.
+If none of the solutions standing as the chapter opens has the witness as the thief, one more sentence
+follows the meaning. It's the same whether an earlier clue or the commission cleared them.
+
+| Clue | Sentence |
+|-|-|
+| no_romance | She has already been cleared, so the motive was not love. |
+| dark_prayer | He has already been cleared, so the motive was revenge. |
+| missing_tonic | She has already been cleared, so the motive was fear. |
+| silent_night | She has already been cleared, so no door, hatch or skylight was opened in the night. |
+
+- It's on the offer, in the written chapter and in the summation's step for that chapter, in lent
+  books too. A red herring shows only its fact.
+- It belongs to the chapter. Neither that chapter's own clue, nor a later one, nor the order of the
+  summation adds it or takes it away.
+- No other clue has one. The Colonel and Freddie are never questioned once they're cleared.
+
+**A question for the owner.** The summation has its own order, and leaves out the red herrings. So in
+57 of the 349 steps that have the sentence, her argument hasn't yet cleared that witness, and the
+step's count and board still include them. In `?book=41` she says that the Canon "has already been
+cleared", and her next step ends "That clears … Canon Teal". In three of the 57, such as
+`?commission=5&book=111`, her other steps wouldn't clear the witness without a red herring. The
+sentence is true, and is the chapter's own, so it stays. Should those steps leave it out?
 
 ## The rules, and how they're checked
 
