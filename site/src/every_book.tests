@@ -10,8 +10,7 @@ import ./lent_books { lent_books, link_to }
 import ./rules/clues { Clue, Inquiry }
 import ./rules/commission { Commission }
 import ./rules/library { Book }
-import ./script { chapter_names, expect_marks, expect_summation, fitting, note }
-import ./words/findings { finding }
+import ./script { chapter_names, clue_words, expect_marks, expect_summation, fitting, inference }
 import ./words/inquiries { opening }
 
 with test_tabs
@@ -101,7 +100,7 @@ fn expect_offers(tab: BrowserTab, commission: Commission, earlier: [Clue], choic
       "This will be over by"
     }
 
-    words = "{finding(clue).fact} {finding(clue).meaning} {hint} {chapter_names[end]}."
+    words = "{clue_words(commission, earlier, clue)} {hint} {chapter_names[end]}."
     expect tab.texts(offer(clue.name)) == ["{words} {left.size} left {suspects}"]
     expect tab.count(css("[data-clue={clue.name}] .dot")) == left.size
   }
@@ -133,7 +132,8 @@ fn expect_outcome(tab: BrowserTab, commission: Commission, clues: [Clue]) {
   left = beginning_with(commission, clues)
   expect_marks(tab, left.map(book => book.verdict))
   expect tab.count(css(".mark.struck")) == beginning_with(commission, earlier).size - left.size
-  expect tab.texts(css(".note")) == [note(commission, earlier, clue)]
+  expect tab.texts(css(".note"))
+    == [clue_words(commission, earlier, clue) + inference(commission, earlier, clue)]
   expect tab.texts(css("nav b")) == List.filled_by(
     clues.size + 1,
     chapter => "{beginning_with(commission, clues[..chapter]).size}",

@@ -90,7 +90,7 @@ fn script(book: Book) -> Text {
   }
 
   for at, clue in cited {
-    words = step(book.commission, cited[..at], clue, book.verdict.culprit)
+    words = step(book, cited[..at], clue)
     lines.push(
       "Ch. {chapter_of(clue, book)} “{words}” {fitting(book.commission, cited[..=at]).size} left"
     )
@@ -106,19 +106,46 @@ fn chapter_of(clue: Clue, book: Book) -> Int {
   1 + (book.clues.find(clue) else panic("the clue is in the book"))
 }
 
-fn step(commission: Commission, earlier: [Clue], clue: Clue, culprit: Guest) -> Text {
+fn step(book: Book, earlier: [Clue], clue: Clue) -> Text {
   lead_in = match clue.inquiry.witness {
     none if earlier.is_empty() => "Consider the evidence. "
-    some(witness) if witness == culprit => "I have kept one guest for the end. "
+    some(witness) if witness == book.verdict.culprit => "I have kept one guest for the end. "
     some(_) if earlier.all(it => it.inquiry.witness is none) => "Now for the guests. "
     else => ""
   }
 
-  lead_in + note(commission, earlier, clue)
+  chapters_before = book.clues[..chapter_of(clue, book) - 1]
+  lead_in
+    + clue_words(book.commission, chapters_before, clue)
+    + inference(book.commission, earlier, clue)
 }
 
-// A clue's fact and meaning, and what it rules out that the earlier clues had left in play.
-pub fn note(commission: Commission, earlier: [Clue], clue: Clue) -> Text {
+// The sentences for a cleared witness, as the owner gave them.
+const approved_sentences: List<(Clue, Guest, Text)> = [
+  (:no_romance, :heron, "She has already been cleared, so the motive was not love."),
+  (:dark_prayer, :teal, "He has already been cleared, so the motive was revenge."),
+  (:missing_tonic, :bittern, "She has already been cleared, so the motive was fear."),
+  (
+    :silent_night,
+    :plover,
+    "She has already been cleared, so no door, hatch or skylight was opened in the night.",
+  ),
+]
+
+// A clue's fact and meaning, in the chapter that follows the earlier clues.
+pub fn clue_words(commission: Commission, earlier: [Clue], clue: Clue) -> Text {
+  var words = "{finding(clue).fact} {finding(clue).meaning}"
+  for (told, witness, sentence) in approved_sentences {
+    if told == clue and not fitting(commission, earlier).any(it => it.culprit == witness) {
+      words.add(" {sentence}")
+    }
+  }
+
+  words
+}
+
+// What a clue rules out that the earlier clues had left in play.
+pub fn inference(commission: Commission, earlier: [Clue], clue: Clue) -> Text {
   before = fitting(commission, earlier)
   after = before.filter(it => clue.allows(it))
   var cleared = List<Text>(), dropped = List<Text>()
@@ -143,8 +170,7 @@ pub fn note(commission: Commission, earlier: [Clue], clue: Clue) -> Text {
   var effects = List<Text>()
   if not cleared.is_empty() { effects.push("clears {listed(cleared)}") }
   if not dropped.is_empty() { effects.push("rules out {listed(dropped)}") }
-  inference = if effects.is_empty() { "" } else { " That {effects.join(", and ")}." }
-  "{finding(clue).fact} {finding(clue).meaning}{inference}"
+  if effects.is_empty() { "" } else { " That {effects.join(", and ")}." }
 }
 
 fn listed(items: [Text]) -> Text {

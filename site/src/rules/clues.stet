@@ -164,6 +164,12 @@ pub fn Clue.is_lie(self, solution: Solution) -> Bool {
   }
 }
 
+// Whether the clue comes from a guest who is the thief in none of these solutions.
+pub fn Clue.has_cleared_witness(self, standing: [Solution]) -> Bool {
+  witness = @inquiry.witness else return false
+  standing.all(solution => solution.culprit != witness)
+}
+
 pub fn all_allow(clues: [Clue], solution: Solution) -> Bool {
   clues.all(clue => clue.allows(solution))
 }

@@ -6,7 +6,7 @@ import ../rules/library { reach }
 import ../rules/story { Story }
 import ../rules/tally { in_play, ruled_out }
 import ../words/commissions { rulings }
-import ../words/findings { finding }
+import ../words/findings { finding, meaning_in_chapter }
 import ../words/inquiries { opening }
 import ../words/phrases { chapter_name, closure, consequence, in_words }
 import ./offer { OfferCard }
@@ -89,8 +89,9 @@ pub view UnwrittenChapter(story: Story, on.consider: Clue?, on.choose: Clue) {
 // The chapter that ends with the last of these clues.
 pub view WrittenChapter(commission: Commission, clues: [Clue], is_own: Bool, on.next, on.rewrite) {
   clue = clues.last() else panic("a written chapter has a clue")
+  at_opening = left_by(commission, clues[..clues.size - 1])
   standing = left_by(commission, clues)
-  lost = ruled_out(left_by(commission, clues[..clues.size - 1]), standing)
+  lost = ruled_out(at_opening, standing)
   words = finding(clue)
 
   <Opening commission={commission} chapter={clues.size} inquiry={clue.inquiry}/>
@@ -98,7 +99,7 @@ pub view WrittenChapter(commission: Commission, clues: [Clue], is_own: Bool, on.
     <p class="prose">{words.passage}</p>
     <p class="note">
       <strong>{words.fact}</strong>
-      " {words.meaning} "
+      " {meaning_in_chapter(clue, at_opening)} "
       <em>{consequence(lost)}</em>
     </p>
     if is_own and standing.size == 1 {

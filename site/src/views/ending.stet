@@ -1,14 +1,13 @@
 // The summation. Every fact in it is quoted from a chapter, or from the facts of the case.
 import ../art/lineup { Lineup }
 import ../rules/clues { Clue, left_by }
-import ../rules/commission { Commission }
 import ../rules/solutions { Solution }
 import ../rules/story { Story }
 import ../rules/summation { sum_up }
 import ../rules/tally { ruled_out }
 import ../words/cast
 import ../words/closing
-import ../words/findings { finding }
+import ../words/findings { finding, meaning_in_chapter }
 import ../words/phrases { consequence }
 import ./parts { PageTitle }
 
@@ -35,12 +34,7 @@ pub view Ending(story: Story, on.follow: List<Clue>?) {
         on.focus={on.follow(cited[..=at].list())}
         on.blur={on.follow(none)}
       >
-        <Step
-          commission={story.commission}
-          chapter={chapter_of(clue, story)}
-          argument={cited[..=at]}
-          verdict={summation.verdict}
-        />
+        <Step story={story} argument={cited[..=at]} verdict={summation.verdict}/>
       </li>
     }
   </ol>
@@ -73,10 +67,14 @@ view RedHerrings(herrings: [Clue], story: Story) {
 }
 
 // The last clue of `argument`, and what it adds to those before it.
-view Step(commission: Commission, chapter: Int, argument: [Clue], verdict: Solution) {
+view Step(story: Story, argument: [Clue], verdict: Solution) {
   clue = argument.last() else panic("a step has a clue")
+  chapter = chapter_of(clue, story)
   earlier = argument[..argument.size - 1]
-  left = left_by(commission, argument)
+  left = left_by(story.commission, argument)
+
+  // She quotes the chapter as it was written, whatever her own argument has cleared so far.
+  at_opening = left_by(story.commission, story.clues[..chapter - 1])
 
   <span class="chapter">"Ch. {chapter}"</span>
   <p>
@@ -84,8 +82,8 @@ view Step(commission: Commission, chapter: Int, argument: [Clue], verdict: Solut
     if closing.lead_in(earlier.last(), clue, verdict.culprit) is some(words) { "{words} " }
     <strong class="quoted">{finding(clue).fact}</strong>
     " "
-    <span class="quoted">{finding(clue).meaning}</span>
-    inference = consequence(ruled_out(left_by(commission, earlier), left))
+    <span class="quoted">{meaning_in_chapter(clue, at_opening)}</span>
+    inference = consequence(ruled_out(left_by(story.commission, earlier), left))
     if not inference.is_empty() { " " <em>{inference}</em> }
     "”"
   </p>

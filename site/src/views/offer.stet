@@ -3,7 +3,7 @@ import ../rules/clues { narrowed }
 import ../rules/solutions { Solution }
 import ../rules/story { Offer }
 import ../rules/tally { in_play }
-import ../words/findings { finding }
+import ../words/findings { finding, meaning_in_chapter }
 import ../words/phrases { chapter_name }
 
 // `reach` is the editor's hint, of how many chapters the book could still have.
@@ -17,7 +17,6 @@ pub view OfferCard(
   on.consider: Bool,
   on.choose,
 ) {
-  words = finding(offer.clue)
   left = narrowed(standing, offer.clue)
 
   <button
@@ -30,8 +29,8 @@ pub view OfferCard(
     on.click={on.choose()}
   >
     <span class="words">
-      <strong class="fact">{words.fact}</strong>
-      <span class="meaning">{words.meaning}</span>
+      <strong class="fact">{finding(offer.clue).fact}</strong>
+      <span class="meaning">{meaning_in_chapter(offer.clue, standing)}</span>
       if reach is some(chapter) {
         <span class="hint" class.hopeful={chapter == last_chapter}>
           if chapter == last_chapter { "This can last until " } else { "This will be over by " }

@@ -1,9 +1,26 @@
-// The words for each clue. `fact` and `meaning` are shown before the reader chooses, and are all
-// that the summation may quote. A meaning has to say just what `Clue.allows` does.
+// The words for each clue. Its fact and its meaning are shown before the reader chooses, and are
+// all that the summation may quote. A meaning has to say just what `Clue.allows` does.
 import ../rules/clues { Clue }
+import ../rules/solutions { Solution }
 
 // `passage` ends the chapter, and `subject` names a book that this clue brings to its close.
 pub data Finding { fact: Text, meaning: Text, passage: Text, subject: Text }
+
+// What the clue means in its chapter, given the solutions that were standing as that opened.
+pub fn meaning_in_chapter(clue: Clue, at_opening: [Solution]) -> Text {
+  meaning = finding(clue).meaning
+  sentence = once_cleared(clue) else return meaning
+  if clue.has_cleared_witness(at_opening) { "{meaning} {sentence}" } else { meaning }
+}
+
+// The Colonel and Freddie need no row, since they're never questioned once they're cleared.
+table once_cleared(clue: Clue) -> Str? {
+  :no_romance    => "She has already been cleared, so the motive was not love."
+  :dark_prayer   => "He has already been cleared, so the motive was revenge."
+  :missing_tonic => "She has already been cleared, so the motive was fear."
+  :silent_night  => "She has already been cleared, so no door, hatch or skylight was opened in the night."
+  else           => none
+}
 
 pub fn finding(clue: Clue) -> Finding {
   match clue {
