@@ -1,4 +1,6 @@
 import ../rules/clues { left_by }
+import ../rules/commission { Commission }
+import ../rules/story { Story }
 import ../rules/tally { in_play }
 import ./cast
 import ./inquiries { opening }
@@ -87,4 +89,28 @@ test "no witness who may be innocent denies what The facts say of every guest" {
   // The opening has the question, which a passage may answer with just a no.
   words = "{opening(clue.inquiry).text} {finding(clue).fact} {finding(clue).passage}"
   expect denials_of_the_facts.filter(denial => words.contains(denial)) == []
+}
+
+test "over every position, 297 offers have a cleared witness's sentence" {
+  explained = Commission.all.flat_map(commission => explained_offers(Story(commission)))
+  clues: List<Clue> = [:no_romance, :missing_tonic, :dark_prayer, :silent_night]
+  expect explained.size == 297
+  expect clues.map(clue => explained.count(it => it == clue)) == [108, 91, 84, 14]
+}
+
+// The offers from here on that say more than their meaning. It also checks that no cleared witness
+// is left without a sentence for want of a row.
+fn explained_offers(story: Story) -> List<Clue> {
+  var explained = List<Clue>()
+  for offer in story.offers() {
+    clue = offer.clue
+    if clue.inquiry is :coot | :snipe { expect not clue.has_cleared_witness(story.standing) }
+    if meaning_in_chapter(clue, story.standing) != finding(clue).meaning { explained.push(clue) }
+
+    var longer = story
+    longer.supply(clue)
+    explained.append(explained_offers(longer))
+  }
+
+  explained
 }

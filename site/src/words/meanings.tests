@@ -3,7 +3,7 @@
 // meaning that's put in a new way needs a row in `phrase`.
 import ../rules/clues { Clue }
 import ../rules/solutions { Guest, Method, Motive, Solution, all_solutions }
-import ./findings { finding }
+import ./findings { finding, meaning_in_chapter }
 
 test "each clue's meaning is true of just the solutions that the clue allows" {
   clue = each(Clue.all)
@@ -12,6 +12,16 @@ test "each clue's meaning is true of just the solutions that the clue allows" {
   })
 
   expect misread == []
+}
+
+test "with a cleared witness's sentence, the words are true of just the solutions that are left" {
+  clue: Clue = each(:no_romance, :dark_prayer, :missing_tonic, :silent_night)
+  witness = clue.inquiry.witness
+  standing = all_solutions.filter(solution => witness != solution.culprit)
+  sentence = meaning_in_chapter(clue, standing).strip_prefix("{finding(clue).meaning} ")
+    else panic("the sentence follows the meaning")
+  expect all_solutions.filter(solution => is_true(sentence, witness, solution))
+    == standing.filter(solution => clue.allows(solution))
 }
 
 test "the reader follows the sense of a sentence that no clue uses" {
@@ -36,6 +46,7 @@ fn is_true(meaning: Str, witness: Guest?, solution: Solution) -> Bool {
   if witness is some(guest) {
     pronoun = if guest is :heron | :bittern | :plover { "she" } else { "he" }
     words = words.replace("{pronoun} is ", "the witness is ")
+    words = words.replace("{pronoun} has already been cleared", "the witness is innocent")
   }
 
   sentences =
