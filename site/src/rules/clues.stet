@@ -166,8 +166,24 @@ pub fn Clue.is_lie(self, solution: Solution) -> Bool {
 
 // Whether the clue comes from a guest who is the thief in none of these solutions.
 pub fn Clue.has_cleared_witness(self, standing: [Solution]) -> Bool {
+  claim result
+    == (@inquiry.witness is not none
+      and every solution in standing { @inquiry.witness != solution.culprit })
+
   witness = @inquiry.witness else return false
   standing.all(solution => solution.culprit != witness)
+}
+
+// A guest who's called cleared as a chapter opens is never accused, or caught in a lie, however the
+// book goes on. So what that chapter concludes from their word is true of the verdict.
+pub proof fn can_be_believed(commission: Commission, clues: [Clue], at: Int, verdict: Solution) {
+  require 0 <= at < clues.size and fits(commission, clues, verdict)
+  require clues[at].has_cleared_witness(left_by(commission, clues[..at]))
+  claim clues[at].inquiry.witness != verdict.culprit and not is_false_witness(clues[at], verdict)
+  claim if clues[at] == :no_romance { verdict.motive != :love }
+  claim if clues[at] == :dark_prayer { verdict.motive == :revenge }
+  claim if clues[at] == :missing_tonic { verdict.motive == :fear }
+  claim if clues[at] == :silent_night { not verdict.method.turns_hinge() }
 }
 
 pub fn all_allow(clues: [Clue], solution: Solution) -> Bool {
