@@ -124,6 +124,13 @@ Turning those answers into sentences is only tested. All 904 summations are comp
 with a script, in site/src/script.tests, and each sentence that she quotes has to have been shown in
 a chapter or in The facts.
 
+**A witness who's called cleared can be believed.** It's proved that a witness counts as cleared just
+when they're the thief in none of the solutions standing. If that's so as their chapter opens, then
+however the book goes on, they aren't accused or caught in a lie, and what the sentence concludes is
+true of the verdict. Which clues have a sentence, its words, and that the page goes by the chapter's
+opening, are only tested, in every position and every summation. So is that the Colonel and Freddie
+never need one.
+
 **A saved or lent book stays the same book, in the same commission.** It's proved that replaying a
 list of clues keeps them all, up to the first that couldn't have been chosen, that choosing adds just
 that clue to the story, and that a verdict ends only one story in a commission. Choosing and rewriting
@@ -133,10 +140,10 @@ has been asleep. Adding a book to the shelf loses none.
 That each number and each verdict leads to the book that was published is only tested, for all 904,
 against lent_books.txt and lent_commissions.txt. So is reading the address, and that each commission
 keeps to its own keys, as in `commission-3/draft` and `commission-3/shelf`. The original's are `draft`
-and `shelf`. That a finished book reaches the shelf is only tested too, with refused saves, reloads
-and crashes at each of the presses that end one. A refused save is tried again after the next that
-works, in any commission. If the browser refuses every save until the tab is closed, the page says so,
-and the book is lost.
+and `shelf`, which saved/ records, so the build refuses to rename either. That a finished book reaches
+the shelf is only tested, with refused saves, reloads and crashes at each of the presses that end one.
+A refused save is tried again after the next that works, in any commission. If the browser refuses
+every save until the tab is closed, the page says so, and the book is lost.
 
 **Damage to one saved book never costs you another, and you're told of it.** The shelf keeps every
 entry that can be read, in its order, even if the text around it is no longer JSON. The book in
@@ -180,12 +187,12 @@ These are only tested, though in every position of the game: that each guest can
 original's eighth chapter, and that the editor's hints are right. The drawings are tested on examples.
 
 **No proof reads English.** A test parses each clue's meaning, with a small glossary of its own, and
-compares it with the clue's code on all 144 solutions. Other tests hold each clue's fact and the
-Inspector's own words to an approved text, look for key words in the accusation's sentences, and look
-for a few phrases by which an innocent witness would deny The facts. That the glossary and the
-approved text are right, and that the latter states nothing new, was checked by reading. So was the
-rest of the prose: the prologue, each chapter's opening and passage, and that no commission's reasons
-contradict a clue.
+compares it with the clue's code on all 144 solutions. A cleared witness's sentence is read in the
+same way. Other tests hold each clue's fact and the Inspector's own words to an approved text, look
+for key words in the accusation's sentences, and look for a few phrases by which an innocent witness
+would deny The facts. That the glossary and the approved text are right, and that the latter states
+nothing new, was checked by reading. So was the rest of the prose: the prologue, each chapter's
+opening and passage, and that no commission's reasons contradict a clue.
 
 ## The code
 
