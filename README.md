@@ -86,17 +86,23 @@ sentence is true, and is the chapter's own, so it stays. Should those steps leav
 
 ## The rules, and how they're checked
 
-Each rule holds in the original and in all eight commissions. The proofs are about the code in
+Each rule is for the original and all eight commissions. The proofs are about the code in
 site/src/rules. They take `Clue.allows` as saying what each clue means, and the table `Commission` as
-saying what's ruled out. That the page shows their answers is only tested. One test plays through
-every position of all nine, and reads back the offers, the hints, the notebook, the board and the
-summation.
+saying what's ruled out. Three things that several rules depend on are only tested:
+
+- **That the page shows the proved answers.** One test plays through every position of all nine, and
+  reads back the offers, the hints, the notebook, the board and the summation.
+- **That the list of all 904 books is right.** Links, the shelf, wins, trophies and the editor's hints
+  and letter look books up in it. Each book's number, clues and verdict are compared with
+  lent_books.txt and lent_commissions.txt.
+- **Saving in the browser, and keeping tabs in step.** This has a known bug, which is described below.
 
 **Every commission can be won, and what it rules out is never counted or accused.** It's proved that
 each has a story that a reader could write and that closes in its last chapter, that no story runs
 longer, and that no solution standing, and no verdict, has its guest, method or motive. It's also
 proved which books win a commission or a trophy, when a commission is begun, and which comes next.
-That the table is the editor's, and that no step rules a thing out again, is only tested.
+It's only tested that the commissions rule out what's listed above, and that the summation doesn't
+rule those things out a second time.
 
 **Every offered clue leaves at least one solution standing, and the count is exact.** It's proved that
 the solutions standing are just those that fit the commission and every clue so far, each counted
@@ -122,28 +128,33 @@ exactly one result.
 
 Turning those answers into sentences is only tested. All 904 summations are compared word for word
 with a script, in site/src/script.tests, and each sentence that she quotes has to have been shown in
-a chapter or in The facts.
+a chapter or in The facts. Her count never needs a red herring, but her words may draw on one, when
+she says that a witness has already been cleared or that the thief lied.
 
 **A witness who's called cleared can be believed.** It's proved that a witness counts as cleared just
 when they're the thief in none of the solutions standing. If that's so as their chapter opens, then
 however the book goes on, they aren't accused or caught in a lie, and what the sentence concludes is
-true of the verdict. Which clues have a sentence, its words, and that the page goes by the chapter's
-opening, are only tested, in every position and every summation. So is that the Colonel and Freddie
-never need one.
+true of the verdict. It's only tested that the right sentence appears in the right chapters and steps,
+and that the Colonel and Freddie never need one. Those tests cover every position and summation.
 
 **A saved or lent book stays the same book, in the same commission.** It's proved that replaying a
 list of clues keeps them all, up to the first that couldn't have been chosen, that choosing adds just
-that clue to the story, and that a verdict ends only one story in a commission. Choosing and rewriting
-change nothing if the saved book isn't the one that they're told was on the screen, as in a tab that
-has been asleep. Adding a book to the shelf loses none.
+that clue to the story, and that a verdict ends only one story in a commission. It's also proved that
+choosing and rewriting leave the saved book alone if it isn't the one that you were shown, as in a tab
+that has been asleep, and that adding a book to a shelf removes no other.
 
-That each number and each verdict leads to the book that was published is only tested, for all 904,
-against lent_books.txt and lent_commissions.txt. So is reading the address, and that each commission
-keeps to its own keys, as in `commission-3/draft` and `commission-3/shelf`. The original's are `draft`
-and `shelf`, which saved/ records, so the build refuses to rename either. That a finished book reaches
-the shelf is only tested, with refused saves, reloads and crashes at each of the presses that end one.
-A refused save is tried again after the next that works, in any commission. If the browser refuses
-every save until the tab is closed, the page says so, and the book is lost.
+Reading the address is only tested. So is that each commission is saved under its own keys, such as
+`commission-3/draft` and `commission-3/shelf`. The original's are `draft` and `shelf`, which saved/
+records, so the build refuses to rename either.
+
+**A finished book reaches the shelf.** This is only tested, with refused saves, reloads and crashes at
+each of the presses that end one. A refused save is tried again after the next that works, in any
+commission. If the browser refuses every save until the tab is closed, the page says so, and the book
+is lost.
+
+There's a known bug here. If a tab's save is refused, and another tab then saves the same book or
+shelf, the first tab stops saving it, even when there's room. What it hasn't saved is lost on a
+reload. REVIEWS.md has the steps.
 
 **Damage to one saved book never costs you another, and you're told of it.** The shelf keeps every
 entry that can be read, in its order, even if the text around it is no longer JSON. The book in
@@ -152,25 +163,26 @@ its commission rules out is damage too. The page says which of the two was damag
 commission, for the rest of the visit, and on later ones until a save replaces the text. Before that
 happens, the text is put aside under its key with `.unread` after it, and then `.2` and so on. A tab
 that was open when the damage was done also keeps the books that it had on its shelf, and its own book
-in progress if no saved clue can be read.
+in progress if no saved clue can be read. It saves that shelf when it next finishes a new book, so a
+reload before then loses the books that only it had.
 
-It's proved that a salvaged shelf has just the entries that were found, in order, and those that the
-tab had, and that a saved book passes as sound only if all its clues could have been chosen. Finding
-the entries and the clues is only tested, with slips at every byte of a sample of each. So are the
-warnings and the putting aside.
+It's proved that a repaired shelf has just the entries that were found, in order, and those that the
+tab had. It's also proved that the book that you're given back has only clues that could have been
+chosen. Noticing the damage, and finding the entries and the clues that are left, are only tested, by
+damaging each byte of a sample shelf and book. The warnings and the putting aside are only tested too.
 
 **Undo gives back just the book that you had, and never destroys a newer one.** Rewrite from here acts
 at once, and Undo then stands at the top of each page of that book, even after a look at another
 commission. It brings back the clues that there were before the latest rewrite, and opens the page
 where that was pressed. The offer ends when it's used, when the clues change in any tab, or on a
 reload. The buttons under the editor's letter have no Undo, since that book is on the shelf. Books are
-told apart by their clues, so another tab's turning of pages isn't a change. Nor is work that it did
-and took back before this tab heard of it.
+told apart by their clues, so another tab's turning of pages isn't a change. Nor is a clue that another
+tab chose and took back before this one heard of it.
 
 It's proved that a rewrite remembers just the clues that there were and its own chapter, that Undo
 brings those back if the saved clues are still the ones that the rewrite left, and that it otherwise
-changes nothing. So it never costs a saved book a clue. When the offer is shown, and that it can be
-reached, is only tested.
+changes nothing. So it never costs a saved book a clue. It's only tested that Undo is offered at the
+right times and in the right commission, and that it can be reached.
 
 **Every number in the editor's letter is exact, and her advice is true of your mistake.** For a short
 book she names the chapter where it went wrong, and gives the solutions and suspects that your clue
@@ -178,10 +190,11 @@ left, and those that the best offer that could have lasted would have left. If t
 solutions, she says that the larger number was safer. Or else, if it left more suspects, she says to
 keep plenty of those. Otherwise she says that only Ask your editor would have told you.
 
-It's proved that the four numbers are exact, that the second pair is from the same chapter of a
-full-length book that had been the same until then, that no other such book left more solutions there,
-or as many and more suspects, and that the advice follows from the numbers in that order. That she
-names the right chapter is only tested. All 904 letters are compared word for word.
+It's proved that the four numbers are exact, that the offer that she compares yours with could have
+lasted and is the best of those that could, and that the advice follows from the numbers. The advice
+is about those two offers alone, so a third may leave even more and still fall short. It's only tested
+that every short book gets advice, and that she names the right chapter. All 904 letters are compared
+word for word.
 
 These are only tested, though in every position of the game: that each guest can be unmasked in the
 original's eighth chapter, and that the editor's hints are right. The drawings are tested on examples.
