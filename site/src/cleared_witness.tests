@@ -83,16 +83,33 @@ test "a chapter gains no sentence when its witness is cleared later" {
     == [romance, silence, "{prayer} {so_revenge}"]
 }
 
-test "the order of the summation neither adds the sentence nor takes it away" {
+test "the order of the summation never adds the sentence" {
   // She cites the ash, which clears the Canon, before the word that he gave as a suspect.
   tab = open_tab("/?book=1")
   expect quoted_from(tab, 3) == prayer
   expect tab.texts(css(".argument .chapter")) == ["Ch. 1", "Ch. 2", "Ch. 6", "Ch. 3", "Ch. 5"]
 
-  // The butler cleared him in Chapter Two, which she sets aside.
-  tab.visit("/?book=41")
-  expect quoted_from(tab, 5) == "{prayer} {so_revenge}"
+  // Her first three steps clear him here too.
+  tab.visit("/?book=25")
+  expect quoted_from(tab, 3) == prayer
+  expect tab.texts(css(".argument .chapter")).find("Ch. 3") == 3
+  expect not note_in(tab, "Chapter Three").contains("already been cleared")
+}
+
+test "a step leaves out its chapter's sentence until her own argument has cleared the witness" {
+  // The butler cleared the Canon in Chapter Two, which she sets aside.
+  tab = open_tab("/?book=41")
+  expect quoted_from(tab, 5) == prayer
   expect tab.texts(css(".argument .chapter")) == ["Ch. 1", "Ch. 5", "Ch. 4"]
+  expect tab.texts(css(".argument .left b")) == ["48", "16", "1"]
+  expect note_in(tab, "Chapter Five").contains("{prayer} {so_revenge}")
+}
+
+test "a step doesn't call a witness cleared and then clear her" {
+  tab = open_tab("/?commission=4&book=78")
+  expect quoted_from(tab, 5) == romance
+  expect tab.has_text(css(".argument"), "{romance} That clears Lady Heron, and rules out love.”")
+  expect note_in(tab, "Chapter Five").contains("{romance} {so_not_love}")
 }
 
 test "the longest offer can be read whole on a phone" {
