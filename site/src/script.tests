@@ -4,7 +4,7 @@
 import test_tabs { BrowserTab, css }
 import ./rules/clues { Clue }
 import ./rules/commission { Commission }
-import ./rules/library { Book }
+import ./rules/library { Book, books }
 import ./rules/solutions { Guest, Method, Motive, Solution, all_solutions }
 import ./rules/story { Story }
 import ./rules/summation { sum_up }
@@ -102,6 +102,11 @@ fn script(book: Book) -> Text {
   lines.join(" ")
 }
 
+test "over all the summations that the page is held to, 292 steps call a witness cleared" {
+  expect books.sum(book => script(book).split_text("has already been cleared").list().size - 1)
+    == 292
+}
+
 fn chapter_of(clue: Clue, book: Book) -> Int {
   1 + (book.clues.find(clue) else panic("the clue is in the book"))
 }
@@ -115,9 +120,8 @@ fn step(book: Book, earlier: [Clue], clue: Clue) -> Text {
   }
 
   chapters_before = book.clues[..chapter_of(clue, book) - 1]
-  lead_in
-    + clue_words(book.commission, chapters_before, clue)
-    + inference(book.commission, earlier, clue)
+  suspected = fitting(book.commission, chapters_before) + fitting(book.commission, earlier)
+  lead_in + words_among(suspected, clue) + inference(book.commission, earlier, clue)
 }
 
 // The sentences for a cleared witness, as the owner gave them.
@@ -134,11 +138,14 @@ const approved_sentences: List<(Clue, Guest, Text)> = [
 
 // A clue's fact and meaning, in the chapter that follows the earlier clues.
 pub fn clue_words(commission: Commission, earlier: [Clue], clue: Clue) -> Text {
+  words_among(fitting(commission, earlier), clue)
+}
+
+// A witness is called cleared only if they're the thief in none of these solutions.
+fn words_among(suspected: [Solution], clue: Clue) -> Text {
   var words = "{finding(clue).fact} {finding(clue).meaning}"
   for (told, witness, sentence) in approved_sentences {
-    if told == clue and not fitting(commission, earlier).any(it => it.culprit == witness) {
-      words.add(" {sentence}")
-    }
+    if told == clue and not suspected.any(it => it.culprit == witness) { words.add(" {sentence}") }
   }
 
   words

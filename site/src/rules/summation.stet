@@ -49,6 +49,32 @@ pub fn sum_up(story: Story) -> Summation? {
   Summation { verdict, cited, red_herrings: story.clues.filter(clue => not needed.has(clue)) }
 }
 
+// Whether her step for this clue may say that its witness has already been cleared. The two lists
+// are the clues that come before it in the book, and in her argument.
+pub fn calls_cleared(
+  commission: Commission,
+  earlier_chapters: [Clue],
+  earlier_steps: [Clue],
+  clue: Clue,
+) -> Bool {
+  spec witness = clue.inquiry.witness
+  claim result
+    == (witness is not none
+      and every solution: Solution {
+        if witness == solution.culprit {
+          not fits(commission, earlier_chapters, solution)
+            and not fits(commission, earlier_steps, solution)
+        }
+      })
+
+  // A reader who follows her argument on the board never finds that guest still a suspect.
+  claim if result {
+    every solution in left_by(commission, earlier_steps) { witness != solution.culprit }
+  }
+
+  clue.has_cleared_witness(left_by(commission, earlier_chapters))
+}
+
 // The chapter in which the thief told her something that the verdict shows to be false.
 pub fn chapter_of_lie(clues: [Clue], verdict: Solution) -> Int? {
   spec agrees = all_allow(clues, verdict)

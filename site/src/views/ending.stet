@@ -3,11 +3,11 @@ import ../art/lineup { Lineup }
 import ../rules/clues { Clue, left_by }
 import ../rules/solutions { Solution }
 import ../rules/story { Story }
-import ../rules/summation { sum_up }
+import ../rules/summation { calls_cleared, sum_up }
 import ../rules/tally { ruled_out }
 import ../words/cast
 import ../words/closing
-import ../words/findings { finding, meaning_in_chapter }
+import ../words/findings { finding, meaning_of }
 import ../words/phrases { consequence }
 import ./parts { PageTitle }
 
@@ -72,9 +72,7 @@ view Step(story: Story, argument: [Clue], verdict: Solution) {
   chapter = chapter_of(clue, story)
   earlier = argument[..argument.size - 1]
   left = left_by(story.commission, argument)
-
-  // She quotes the chapter as it was written, whatever her own argument has cleared so far.
-  at_opening = left_by(story.commission, story.clues[..chapter - 1])
+  is_cleared = calls_cleared(story.commission, story.clues[..chapter - 1], earlier, clue)
 
   <span class="chapter">"Ch. {chapter}"</span>
   <p>
@@ -82,7 +80,7 @@ view Step(story: Story, argument: [Clue], verdict: Solution) {
     if closing.lead_in(earlier.last(), clue, verdict.culprit) is some(words) { "{words} " }
     <strong class="quoted">{finding(clue).fact}</strong>
     " "
-    <span class="quoted">{meaning_in_chapter(clue, at_opening)}</span>
+    <span class="quoted">{meaning_of(clue, is_cleared)}</span>
     inference = consequence(ruled_out(left_by(story.commission, earlier), left))
     if not inference.is_empty() { " " <em>{inference}</em> }
     "”"

@@ -8,9 +8,13 @@ pub data Finding { fact: Text, meaning: Text, passage: Text, subject: Text }
 
 // What the clue means in its chapter, given the solutions that were standing as that opened.
 pub fn meaning_in_chapter(clue: Clue, at_opening: [Solution]) -> Text {
+  meaning_of(clue, clue.has_cleared_witness(at_opening))
+}
+
+pub fn meaning_of(clue: Clue, is_witness_cleared: Bool) -> Text {
   meaning = finding(clue).meaning
   sentence = once_cleared(clue) else return meaning
-  if clue.has_cleared_witness(at_opening) { "{meaning} {sentence}" } else { meaning }
+  if is_witness_cleared { "{meaning} {sentence}" } else { meaning }
 }
 
 // The Colonel and Freddie need no row, since they're never questioned once they're cleared.
