@@ -71,18 +71,12 @@ follows the meaning. It's the same whether an earlier clue or the commission cle
 | missing_tonic | She has already been cleared, so the motive was fear. |
 | silent_night | She has already been cleared, so no door, hatch or skylight was opened in the night. |
 
-- It's on the offer, in the written chapter and in the summation's step for that chapter, in lent
-  books too. A red herring shows only its fact.
-- It belongs to the chapter. Neither that chapter's own clue, nor a later one, nor the order of the
-  summation adds it or takes it away.
+- It's on the offer and in the written chapter, in lent books too. Neither that chapter's own clue nor
+  a later one adds it or takes it away.
+- A step of the summation has it only if its chapter has it, and the commission or her earlier steps
+  have cleared that witness. Otherwise the step gives the fact and the meaning alone. A red herring
+  shows only its fact.
 - No other clue has one. The Colonel and Freddie are never questioned once they're cleared.
-
-**A question for the owner.** The summation has its own order, and leaves out the red herrings. So in
-57 of the 349 steps that have the sentence, her argument hasn't yet cleared that witness, and the
-step's count and board still include them. In `?book=41` she says that the Canon "has already been
-cleared", and her next step ends "That clears … Canon Teal". In three of the 57, such as
-`?commission=5&book=111`, her other steps wouldn't clear the witness without a red herring. The
-sentence is true, and is the chapter's own, so it stays. Should those steps leave it out?
 
 ## The rules, and how they're checked
 
@@ -128,14 +122,16 @@ exactly one result.
 
 Turning those answers into sentences is only tested. All 904 summations are compared word for word
 with a script, in site/src/script.tests, and each sentence that she quotes has to have been shown in
-a chapter or in The facts. Her count never needs a red herring, but her words may draw on one, when
-she says that a witness has already been cleared or that the thief lied.
+a chapter or in The facts. Her argument never needs a red herring, though she may reproach the thief
+for a lie in one.
 
 **A witness who's called cleared can be believed.** It's proved that a witness counts as cleared just
 when they're the thief in none of the solutions standing. If that's so as their chapter opens, then
 however the book goes on, they aren't accused or caught in a lie, and what the sentence concludes is
-true of the verdict. It's only tested that the right sentence appears in the right chapters and steps,
-and that the Colonel and Freddie never need one. Those tests cover every position and summation.
+true of the verdict. It's also proved that a step counts its witness as cleared just when both the
+earlier chapters and her earlier steps, each with the commission, leave no solution with that thief.
+It's only tested that the right sentence appears in the right chapters and steps, and that the Colonel
+and Freddie never need one. Those tests cover every position and summation.
 
 **A saved or lent book stays the same book, in the same commission.** It's proved that replaying a
 list of clues keeps them all, up to the first that couldn't have been chosen, that choosing adds just

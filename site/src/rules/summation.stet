@@ -73,6 +73,7 @@ pub fn calls_cleared(
   }
 
   clue.has_cleared_witness(left_by(commission, earlier_chapters))
+    and clue.has_cleared_witness(left_by(commission, earlier_steps))
 }
 
 // The chapter in which the thief told her something that the verdict shows to be false.
