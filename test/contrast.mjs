@@ -1,11 +1,11 @@
 #!/usr/bin/env node
-// Measures the pixels that Chromium draws for the board in a high-contrast theme.
+// Measures the pixels that Chromium draws for the board, and for the suits elsewhere, in a high-contrast theme.
 import assert from "node:assert/strict"
 import { run } from "./support/browser.mjs"
 
 async function openIn(theme, open, address) {
   const tab = await open(address)
-  await tab.send("Emulation.setDeviceMetricsOverride", { width: 1366, height: 768, deviceScaleFactor: 2, mobile: false })
+  await tab.resize(1366, 1200, 2)
   await tab.send("Emulation.setEmulatedMedia", {
     features: [
       { name: "forced-colors", value: "active" },
@@ -60,6 +60,10 @@ function expectToldApart(standing, others) {
   assert.ok(least >= 1.5 * most, `a standing suit has ${least} pixels, and another has ${most}`)
 }
 
+const winningBook = [
+  "icy_water", "empty_corridor", "steady_pulses", "silent_dog", "empty_grounds", "no_romance", "dark_prayer",
+]
+
 const tests = {}
 for (const theme of ["light", "dark"]) {
   tests[`the board can be read after muddy_water, in ${theme} high contrast`] = async open => {
@@ -80,6 +84,38 @@ for (const theme of ["light", "dark"]) {
     const [standing, struck] = [await look(".mark.standing"), await look(".mark.struck")]
     assert.deepEqual([standing.length, struck.length], [48, 96])
     expectToldApart(standing, struck)
+  }
+
+  tests[`whatever the board shows stands out, on every page, in ${theme} high contrast`] = async open => {
+    const tab = await openIn(theme, open, "/?commission=1")
+    const check = async () => {
+      const look = await photograph(tab)
+      expectContrast(await look(".board :is(text, li, h2, p, .count)"), 4.5)
+      expectContrast(await look(".board :is(.rule, .mark, .method-sign, .suit-icon, .red-string circle)"), 3)
+      expectToldApart(await look(".mark.standing"), await look(".mark:not(.standing)"))
+    }
+
+    await check()
+    await tab.press("Send for the Inspector")
+    for (const [at, clue] of winningBook.entries()) {
+      if (at > 0) await tab.press("Turn the page")
+      await tab.call(clue => document.querySelector(`[data-clue=${clue}]`).focus(), clue)
+      assert.notEqual((await tab.texts(".mark.threatened")).length, 0)
+      await check()
+      await tab.supply([clue])
+      await check()
+    }
+
+    await tab.press("Gather the guests")
+    await check()
+
+    // The suits are drawn outside the board too.
+    for (const labels of [["Your shelf"], ["Close", "The facts"], ["The motives"]]) {
+      for (const label of labels) await tab.press(label)
+      const suits = await (await photograph(tab))("dialog .suit-icon")
+      assert.notEqual(suits.length, 0)
+      expectContrast(suits, 3)
+    }
   }
 }
 

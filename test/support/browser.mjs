@@ -124,8 +124,8 @@ async function openTab(chromium, context, url) {
     }
   }
 
-  async function resize(width, height) {
-    await send("Emulation.setDeviceMetricsOverride", { width, height, deviceScaleFactor: 1, mobile: false })
+  async function resize(width, height, deviceScaleFactor = 1) {
+    await send("Emulation.setDeviceMetricsOverride", { width, height, deviceScaleFactor, mobile: false })
   }
 
   await send("Page.enable")
