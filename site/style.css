@@ -81,6 +81,10 @@ html, body { background: var(--night); }
 .suit-revenge { fill: var(--revenge, #c3aef5); }
 .suit-fear { fill: var(--fear, #7fd6c2); }
 
+@media (forced-colors: active) {
+  .suit { fill: CanvasText; }
+}
+
 @media (prefers-reduced-motion: reduce) {
   *, ::before, ::after { animation: none !important; transition: none !important; }
 }

@@ -109,7 +109,8 @@ for (const theme of ["light", "dark"]) {
     await tab.press("Gather the guests")
     await check()
 
-    // The suits are drawn outside the board too.
+    // The suits are drawn in the dialogs too. In this window, those don't have to be scrolled.
+    await tab.resize(1366, 2000)
     for (const labels of [["Your shelf"], ["Close", "The facts"], ["The motives"]]) {
       for (const label of labels) await tab.press(label)
       const suits = await (await photograph(tab))("dialog .suit-icon")

@@ -74,3 +74,17 @@ h2 { margin: 0; color: inherit; font-size: 1.2rem; font-weight: normal; }
   .heading text { font-size: 16.5px; letter-spacing: -0.04em; }
   .legend { gap: 0.8rem; font-size: 0.95rem; }
 }
+
+/* A high-contrast theme replaces the board's background, but not the colors of what's drawn on it.
+   Nothing is faded here: a suit that's out is hollow, and a name has a line through it. */
+@media (forced-colors: active) {
+  .heading text { fill: CanvasText; }
+  .rule, .stroke { stroke: CanvasText; stroke-opacity: 1; }
+  .rule { stroke-width: 1; }
+  .out { opacity: 1; }
+  .mark:not(.standing) :global(.suit) { opacity: 1; fill: Canvas; stroke: CanvasText; stroke-width: 1.5; }
+  .mark.gone :global(.suit) { stroke-width: 2.5; }
+  .mark:hover .target { fill: transparent; stroke: Highlight; }
+  .red-string > * { stroke: Highlight; }
+  .red-string .pin { fill: Highlight; }
+}
