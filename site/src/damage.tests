@@ -1,6 +1,6 @@
 // What the page does with saved text that has been damaged from outside.
 import test_tabs { BrowserTab, css, open_tab }
-import ./helpers { expect_standing, long_book, open_saved, short_book, supply, warnings }
+import ./helpers { expect_standing, long_book, open_saved, short_book, supply, titles, warnings }
 
 with test_tabs
 
@@ -21,13 +21,6 @@ const damaged_shelf: Text = `{"verdicts":[`
 
 const damaged_book = `{"clues":["muddy_water","silent_night","goose","missing_tonic"],"page":4}`
 const finished_book = `{"clues":["salt_water","wet_brogues","teal_slips"],"page":3}`
-
-fn titles(tab: BrowserTab) -> List<Text> {
-  tab.click("Your shelf")
-  found = tab.texts(css(".spine .title"))
-  tab.click("Close")
-  found
-}
 
 test "a damaged entry on the shelf costs no other book, and later books are added" {
   tab = open_saved(shelf: damaged_shelf)

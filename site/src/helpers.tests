@@ -55,6 +55,14 @@ pub fn switch_to(tab: BrowserTab, number: Int) {
 // The numbers on the chapters' tabs.
 pub fn counts(tab: BrowserTab) -> List<Text> { tab.texts(css("nav b")) }
 
+// The books on the shelf.
+pub fn titles(tab: BrowserTab) -> List<Text> {
+  tab.click("Your shelf")
+  found = tab.texts(css(".spine .title"))
+  tab.click("Close")
+  found
+}
+
 pub fn warnings(tab: BrowserTab) -> List<Text> { tab.texts(css(".notice[role=alert]")) }
 
 pub fn is_standing(tab: BrowserTab, solution: Str) -> Bool {

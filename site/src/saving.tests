@@ -1,0 +1,82 @@
+// What becomes of the books when the browser refuses a save, or two tabs get in each other's way.
+import test_tabs { BrowserTab, css, open_tab }
+import ./helpers { counts, is_standing, long_book, offer, short_book, supply, titles, write }
+
+with test_tabs
+
+const empty_bottle: List<Text> = [
+  "icy_water", "bare_face", "heron_slips", "no_grudges", "missing_tonic",
+]
+
+fn choose_without_room(tab: BrowserTab, clue: Str) {
+  tab.set_storage_full(true)
+  tab.click(offer(clue))
+  tab.set_storage_full(false)
+}
+
+fn trophies(tab: BrowserTab) -> List<Text> {
+  tab.click("Your shelf")
+  won = List.filled_by(tab.count(css("dialog .won")), at => {
+    tab.name_of(css("dialog .trophies svg:nth-child({at + 1} of .won)"))
+  })
+
+  tab.click("Close")
+  won
+}
+
+test "after a refused save and another tab's book, the shelf has the books of both" {
+  tab = write(long_book[..7])
+  tab.click("Turn the page")
+  choose_without_room(tab, "silent_dog")
+
+  other = open_tab("/")
+  other.click("Chapter One")
+  other.click("Rewrite from here")
+  supply(other, short_book)
+  other.close()
+
+  tab.click("Gather the guests")
+  tab.click("Write another")
+  supply(tab, empty_bottle)
+  tab.reload()
+  expect titles(tab) == ["Late Quotation", "Incurious Dog", "Empty Bottle"]
+  expect trophies(tab) == ["Lola Plover, unmasked"]
+}
+
+test "a clue that couldn't be saved is kept if another tab only turned a page" {
+  tab = write([])
+  choose_without_room(tab, "muddy_water")
+  other = open_tab("/")
+  other.click("Prologue")
+  other.close()
+
+  tab.click("Turn the page")
+  supply(tab, ["silent_night"])
+  tab.reload()
+  expect counts(tab) == ["144", "48", "24"]
+}
+
+test "a clue that couldn't be saved gives way to one that another tab chose" {
+  tab = write([])
+  choose_without_room(tab, "muddy_water")
+  other = open_tab("/")
+  supply(other, ["salt_water"])
+  other.close()
+
+  tab.click("Turn the page")
+  for _ in 0..2 {
+    expect counts(tab) == ["144", "48"] and is_standing(tab, "coot aquarium love")
+    tab.reload()
+  }
+}
+
+test "turning a page of a lent book saves what couldn't be saved" {
+  tab = write(short_book[..2])
+  tab.click("Turn the page")
+  choose_without_room(tab, "teal_slips")
+  tab.click("Your shelf")
+  tab.click(css(".spine"))
+  tab.click("Chapter One")
+  tab.visit("/")
+  expect counts(tab) == ["144", "48", "12", "1"] and titles(tab) == ["Late Quotation"]
+}
