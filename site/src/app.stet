@@ -113,6 +113,11 @@ view DamageWarnings(commission: Commission, saved: drawer) {
 view Reading(book: Book) {
   var page_number = 0
 
+  fn turn_to(page: Int) {
+    @page_number = page
+    desk.save_again()
+  }
+
   <p class="notice">
     "You’re reading " <cite>{closing.title(book.clues)}</cite> ". "
     <a href={address.of_own_book(book.commission)}>"Go to your own book"</a>
@@ -121,6 +126,6 @@ view Reading(book: Book) {
     story={Story.replay(book.commission, book.clues)}
     page_number={@page_number}
     own={none}
-    on.turn={@page_number = value}
+    on.turn={turn_to(value)}
   />
 }

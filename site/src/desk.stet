@@ -1,12 +1,12 @@
 // The page's state, which lasts from one visit to the next.
 import storage
-import ./damage { damage_to }
 import ./rules/clues { Clue }
 import ./rules/commission { Commission }
 import ./rules/draft { Draft, Rewrite }
 import ./rules/library { Book }
-import ./rules/salvage { salvaged_draft, salvaged_shelf, sound_draft, sound_shelf }
+import ./rules/salvage { sound_draft, sound_shelf }
 import ./rules/shelf { Shelf }
+import ./saving { kept_draft, kept_shelf }
 
 // The build records a slot's key, and refuses a change to it, only if the call gives a constant. So
 // the original's two slots are made here, and not by `numbered_drawer`.
@@ -68,64 +68,47 @@ helper numbered_drawer(commission: Commission) {
   pub live contents = drawer(commission, @draft_key, @draft, @shelf_key, @shelf)
 }
 
-// Each one shows that there's room again, so every drawer then tries any save that was refused.
-var successful_saves = 0
+var retries = 0
+
+// Has every drawer try again any save that was refused, since there may be room by now.
+pub fn save_again() { @retries += 1 }
 
 // One commission's book in progress, and its part of the shelf.
 //
 // A slot puts text aside before it replaces it only if it can't read it. So these two have to read
-// nothing but sound text, and what's left of damaged text is added here.
+// nothing but sound text.
 pub helper drawer(
   commission: Commission,
   draft_key: Str,
-  saved_draft: storage.slot<Draft>,
+  draft_slot: storage.slot<Draft>,
   shelf_key: Str,
-  saved_shelf: storage.slot<Shelf>,
+  shelf_slot: storage.slot<Shelf>,
 ) {
-  live draft_damage = damage_to(draft_key, text => sound_draft(commission, text) is not none)
-  live shelf_damage = damage_to(shelf_key, text => sound_shelf(commission, text) is not none)
+  live draft = kept_draft(commission, draft_key, draft_slot)
+  live shelf = kept_shelf(commission, shelf_key, shelf_slot)
 
-  pub live damaged_draft = @draft_damage.latest
-  pub live damaged_shelf = @shelf_damage.latest
+  pub live damaged_draft = @draft.damage
+  pub live damaged_shelf = @shelf.damage
 
-  // After a refused save, the damaged text is still there, but the slot has the newer draft.
-  live text_to_salvage: Text? = if saved_draft.has_failed { none } else { @draft_damage.text }
+  pub live story = @draft.value.story(commission)
+  pub live page_number = @draft.value.page
+  pub live books = @shelf.value.books(commission)
 
-  live draft = match @text_to_salvage {
-    some(text) => salvaged_draft(commission, text, saved_draft.value)
-    none => saved_draft.value
-  }
-
-  pub live story = @draft.story(commission)
-  pub live page_number = @draft.page
-
-  live shelf = match @shelf_damage.text {
-    some(text) => salvaged_shelf(commission, text, saved_shelf.value)
-    none => saved_shelf.value
-  }
-
-  pub live books = @shelf.books(commission)
-
-  // Every change to the draft comes through here, so that it's made to what could be salvaged.
   fn change_draft<R: Owned>(make_change: pure fn(edit Draft) -> R) -> R {
-    @draft_damage.look_again()
-    if copy @text_to_salvage is some(text) {
-      owner = commission
-      saved_draft.change(it => it = salvaged_draft(owner, text, it))
-    }
-
-    outcome = saved_draft.change(make_change)
-    @draft_damage.look_again()
-    if not saved_draft.has_failed { @successful_saves += 1 }
-    outcome
+    // Another tab may have finished this book and failed to shelve it, and the change may erase it.
+    @shelf.save(@story.verdict())
+    save_again()
+    @draft.change(make_change)
   }
 
-  task retry_draft {
-    restart on @successful_saves
+  // A book goes on the shelf as soon as its case is closed. The shelf's save can fail, or be lost
+  // in a crash, when the draft's isn't. So this looks again as the page opens, and at every turn of
+  // it. What another tab does never starts it, so a tab that isn't in use saves nothing.
+  task catch_up {
+    restart on @retries
 
-    if saved_draft.has_failed {
-      change_draft(_ => {})
-    }
+    @draft.save_again()
+    @shelf.save(@story.verdict())
   }
 
   pub fn turn_to(page: Int) { change_draft(it => it.page = page) }
@@ -154,25 +137,5 @@ pub helper drawer(
     restart on @story.clues
 
     if @undoable is some(rewrite) and rewrite.kept != @story.clues { @undoable = none }
-  }
-
-  // A book goes on the shelf as soon as its case is closed. The shelf's save can fail, or be lost
-  // in a crash, when the draft's isn't. So this looks again as the page opens, and at every turn of
-  // it.
-  task shelve {
-    restart on @draft, @successful_saves
-
-    finished = @story.verdict()
-    is_missing = finished is some(verdict) and not @shelf.verdicts.has(verdict)
-    if is_missing or saved_shelf.has_failed {
-      @shelf_damage.look_again()
-      (owner, damaged) = (commission, copy @shelf_damage.text)
-      saved_shelf.change(it => {
-        if damaged is some(text) { it = salvaged_shelf(owner, text, it) }
-        if finished is some(verdict) { it.add(verdict) }
-      })
-
-      @shelf_damage.look_again()
-    }
   }
 }

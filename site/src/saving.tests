@@ -80,3 +80,27 @@ test "turning a page of a lent book saves what couldn't be saved" {
   tab.visit("/")
   expect counts(tab) == ["144", "48", "12", "1"] and titles(tab) == ["Late Quotation"]
 }
+
+test "a book that another tab couldn't shelve is shelved at a press, even one that rubs it out" {
+  tab = open_tab("/")
+  tab.store(:local, "draft", `{"clues":["salt_water","wet_brogues","teal_slips"],"page":4}`)
+  expect tab.stored_keys(:local) == ["draft"]
+  tab.click(each("Prologue", "Write another"))
+  tab.reload()
+  expect titles(tab) == ["Late Quotation"]
+}
+
+test "unsaved clues outlast damage to the saved book, and a storage that's emptied to make room" {
+  tab = write(long_book[..2])
+  tab.click("Turn the page")
+  choose_without_room(tab, "wet_galoshes")
+  tab.store(
+    :local,
+    "draft",
+    each(none, some("nonsense"), some(`{"clues":["muddy_water","goose"]}`)),
+  )
+  if each(false, true) { open_tab("/").click("Chapter One") }
+  tab.click("Turn the page")
+  tab.reload()
+  expect counts(tab) == ["144", "48", "24", "12"]
+}

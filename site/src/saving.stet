@@ -1,0 +1,100 @@
+// Keeps a tab's book in progress and shelf in step with the browser's storage.
+//
+// A slot whose save was refused stops hearing other tabs, and says little of text that it can't
+// read. So these read the text for themselves, and use the slot only to write, since it puts
+// damaged text aside before it replaces it.
+import storage
+import ./rules/commission { Commission }
+import ./rules/draft { Draft }
+import ./rules/held { HeldDraft, HeldShelf }
+import ./rules/salvage { salvaged_draft, salvaged_shelf, sound_draft, sound_shelf }
+import ./rules/shelf { Shelf }
+import ./rules/solutions { Solution }
+
+pub helper kept_draft(commission: Commission, key: Str, slot: storage.slot<Draft>) {
+  var held = HeldDraft()
+  var is_damaged = false
+
+  // The latest damaged text of this visit, even if it has been replaced since.
+  pub var damage: Text? = none
+
+  pub live value = @held.shown()
+  live other_tabs = storage.watch(key, on.outside_change: look())
+
+  task open { look() }
+
+  pub fn look() {
+    was_damaged = replace(edit @is_damaged, false)
+    text = Storage.get(:local, key) else {
+      @held.salvage(Draft {})
+      @held.hear(Draft {})
+      return
+    }
+
+    if sound_draft(commission, text) is some(draft) {
+      // A tab that could read none of the damaged book saves an empty one just by turning a page.
+      if was_damaged and draft.clues.is_empty() { @held.salvage(draft) }
+      @held.hear(draft)
+    } else {
+      @held.salvage(salvaged_draft(commission, text, @held.saved))
+      @damage = text
+      @is_damaged = true
+    }
+  }
+
+  // Makes the change to the newest draft, and saves it if it can.
+  pub fn change<R: Owned>(make_change: pure fn(edit Draft) -> R) -> R {
+    look()
+    var draft = copy @value
+    outcome = make_change(edit draft)
+    @held.write(draft)
+
+    // A slot skips a save of the value that it last read, even if that text has been damaged since.
+    if @is_damaged { slot.set(@held.saved) }
+    if @is_damaged or draft != @held.saved {
+      slot.set(draft)
+      if slot.has_failed { return outcome }
+    }
+
+    @held.hear(draft)
+    outcome
+  }
+
+  pub fn save_again() {
+    if @held.unsaved is not none {
+      change(_ => {})
+    }
+  }
+}
+
+pub helper kept_shelf(commission: Commission, key: Str, slot: storage.slot<Shelf>) {
+  var held = HeldShelf()
+
+  // The latest damaged text of this visit, even if it has been replaced since.
+  pub var damage: Text? = none
+
+  pub live value = @held.shown()
+  live other_tabs = storage.watch(key, on.outside_change: look())
+
+  task open { look() }
+
+  fn look() {
+    text = Storage.get(:local, key) else return @held.hear(Shelf {})
+    if sound_shelf(commission, text) is some(shelf) {
+      @held.hear(shelf)
+    } else {
+      @held.hear(salvaged_shelf(commission, text, @held.saved))
+      @damage = text
+    }
+  }
+
+  // Adds this book to the newest shelf, along with any that couldn't be saved before.
+  pub fn save(finished: Solution?) {
+    if finished is some(verdict) { @held.add(verdict) }
+    if @held.unsaved.is_empty() { return }
+    look()
+    if @held.unsaved.is_empty() { return }
+    slot.set(@value)
+    look()
+  }
+}
