@@ -1,6 +1,7 @@
 #!/usr/bin/env node
 // Saving in a real browser, whose saves are held up or refused one by one.
 import assert from "node:assert/strict"
+import { once } from "node:events"
 import { run } from "./support/browser.mjs"
 
 const lateQuotation = ["salt_water", "wet_brogues", "teal_slips"]
@@ -52,5 +53,24 @@ await run({
     await finish(tab, incuriousDog)
     await wake()
     await expectShelf(tab, ["Incurious Dog", "Late Quotation"], 1)
+  },
+
+  async "nor does one that stalls as it closes a case, even if the other has gone when it wakes"(open) {
+    const [tab, slow] = [await open(), await open()]
+    await slow.press("Send for the Inspector")
+    await slow.supply(lateQuotation.slice(0, 2))
+    await slow.press("Turn the page")
+    const wake = await stallBeforeSave(slow, "shelf")
+    const stalled = once(slow.messages, "Debugger.paused"), pressed = slow.supply(["teal_slips"])
+    await stalled
+
+    await tab.reload()
+    await tab.press("Chapter One")
+    await tab.press("Rewrite from here")
+    await finish(tab, incuriousDog)
+    await tab.send("Page.close")
+    await wake()
+    await pressed
+    await expectShelf(await open(), ["Incurious Dog", "Late Quotation"], 1)
   },
 })

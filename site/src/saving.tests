@@ -1,4 +1,5 @@
 // What becomes of the books when the browser refuses a save, or two tabs get in each other's way.
+import json
 import test_tabs { BrowserTab, css, open_tab }
 import ./helpers { counts, is_standing, long_book, offer, short_book, supply, titles, write }
 
@@ -103,4 +104,38 @@ test "unsaved clues outlast damage to the saved book, and a storage that's empti
   tab.click("Turn the page")
   tab.reload()
   expect counts(tab) == ["144", "48", "24", "12"]
+}
+
+// A browser has no lock on its storage. So a tab may read the shelf, stall for any length of time,
+// and then save what it read along with a book of its own.
+test "whichever earlier shelf a stalled tab saves, no finished book is lost" {
+  set_time_limit(2m)
+  (address, key) = each(("/", "shelf"), ("/?commission=5", "commission-5/shelf"))
+  (stalled_after, is_heard) = (each(0..3), each(true, false))
+  tab = write([], at: address)
+  var stalled = Shelf {}
+  for at in 0..3 {
+    if at == stalled_after {
+      stalled = json.decode<Shelf>(tab.stored(:local, key) else `{}`)
+    }
+
+    tab.click(css(".offer:nth-child({at + 1})"))
+    while tab.is_disabled("Summation") {
+      tab.click("Turn the page")
+      tab.click(css(".offer:last-child"))
+    }
+
+    tab.click("Gather the guests")
+    tab.click("Write another")
+  }
+
+  finished = titles(tab)
+  expect finished.size == 3
+  stalled.add(Solution { culprit: :plover, method: :fishing_rod, motive: :fear })
+  tab.store(:local, key, json.encode(stalled), is_heard: is_heard)
+  expect finished.all(title => titles(tab).has(title))
+  tab.close()
+
+  kept = titles(open_tab("/"))
+  expect kept.size == 4 and finished.all(title => kept.has(title))
 }

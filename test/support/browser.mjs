@@ -133,6 +133,7 @@ async function openTab(chromium, context, url) {
   await load("Page.navigate", { url })
   return {
     send, call, press, supply, resize, drawn,
+    messages: chromium.messages,
     reload: () => load("Page.reload"),
     texts: selector => call(it => [...document.querySelectorAll(it)].map(one => one.textContent), selector),
   }
