@@ -142,7 +142,7 @@ test "a first visit and a sound save get no warning" {
   tab.click("Send for the Inspector")
   supply(tab, short_book)
   tab.reload()
-  expect warnings(tab) == [] and tab.stored_keys(:local) == ["draft", "shelf"]
+  expect warnings(tab) == [] and tab.stored_keys(:local) == ["draft", "shelf", "shelf/96"]
 }
 
 test "every tab warns of both, even over a lent book, and they go on from the same salvage" {

@@ -7,6 +7,7 @@ import storage
 import ./rules/commission { Commission }
 import ./rules/draft { Draft }
 import ./rules/held { HeldDraft, HeldShelf }
+import ./rules/library { ending_in, numbered }
 import ./rules/salvage { salvaged_draft, salvaged_shelf, sound_draft, sound_shelf }
 import ./rules/shelf { Shelf }
 import ./rules/solutions { Solution }
@@ -79,22 +80,35 @@ pub helper kept_shelf(commission: Commission, key: Str, slot: storage.slot<Shelf
   task open { look() }
 
   fn look() {
-    text = Storage.get(:local, key) else return @held.hear(Shelf {})
-    if sound_shelf(commission, text) is some(shelf) {
-      @held.hear(shelf)
-    } else {
-      @held.hear(salvaged_shelf(commission, text, @held.saved))
-      @damage = text
+    var listed = Shelf {}
+    if Storage.get(:local, key) is some(text) {
+      listed = sound_shelf(commission, text) else {
+        @damage = text
+        salvaged_shelf(commission, text, @held.listed)
+      }
     }
+
+    @held.hear(listed, Storage.keys(:local).filter_map(name => read_receipt(name)))
   }
 
-  // Adds this book to the newest shelf, along with any that couldn't be saved before.
+  // A receipt is just a key, such as "shelf/96", that ends with the book's number.
+  fn save_receipt(verdict: Solution) {
+    _ = Storage.set(:local, "{key}/{ending_in(commission, verdict).number}", "finished")
+  }
+
+  fn read_receipt(name: Str) -> Solution? {
+    number = try name.strip_prefix("{key}/")
+    numbered(commission, try number.to_int())?.verdict
+  }
+
+  // Adds this book to the newest shelf, along with any that the saved list is missing.
   pub fn save(finished: Solution?) {
     if finished is some(verdict) { @held.add(verdict) }
-    if @held.unsaved.is_empty() { return }
-    look()
-    if @held.unsaved.is_empty() { return }
+    if @held.needs_saving() { look() }
+    if not @held.needs_saving() { return }
     slot.set(@value)
+    if slot.has_failed { return }
+    for verdict in copy @held.unsaved { save_receipt(verdict) }
     look()
   }
 }

@@ -47,26 +47,57 @@ pub fn HeldDraft.salvage(edit self, remains: Draft) {
   @saved = remains
 }
 
-pub type HeldShelf { pub readonly saved: Shelf, pub readonly unsaved: List<Solution> }
+// The shelf is saved as one list, which a tab that stalls in a save can replace with an older one.
+// So each new book also gets a receipt, which is saved by itself and never removed. Until it has
+// one, it's unsaved.
+pub type HeldShelf {
+  pub readonly listed: Shelf,
+  receipts: List<Solution>,
+  pub readonly unsaved: List<Solution>,
+}
 
-pub fn HeldShelf.new() -> HeldShelf { HeldShelf { saved: Shelf {}, unsaved: [] } }
+pub fn HeldShelf.new() -> HeldShelf { HeldShelf { listed: Shelf {}, receipts: [], unsaved: [] } }
 
+spec fn holds(held: HeldShelf, verdict: Solution) -> Bool {
+  held.listed.verdicts.has(verdict) or held.receipts.has(verdict) or held.unsaved.has(verdict)
+}
+
+// This is also the list that the tab saves.
 pub fn HeldShelf.shown(self) -> Shelf {
-  claim every verdict: Solution {
-    result.verdicts.has(verdict) == (@saved.verdicts.has(verdict) or @unsaved.has(verdict))
-  }
+  claim every verdict: Solution { result.verdicts.has(verdict) == holds(self, verdict) }
 
-  var shelf = @saved
+  var shelf = @listed
+  for verdict in @receipts { shelf.add(verdict) }
   for verdict in @unsaved { shelf.add(verdict) }
   shelf
 }
 
-pub fn HeldShelf.add(edit self, verdict: Solution) {
-  if not @shown().verdicts.has(verdict) { @unsaved.push(verdict) }
+pub fn HeldShelf.needs_saving(self) -> Bool { not @unsaved.is_empty() or @shown() != @listed }
+
+pub fn HeldShelf.add(edit self, finished: Solution) {
+  claim every verdict: Solution {
+    holds(self, verdict) == (verdict == finished or holds(old self, verdict))
+  }
+
+  claim if not holds(old self, finished) { @unsaved.has(finished) }
+
+  if not @shown().verdicts.has(finished) { @unsaved.push(finished) }
 }
 
-// Takes in the shelf that's saved now, whichever tab saved it.
-pub fn HeldShelf.hear(edit self, newest: Shelf) {
-  @saved = newest
-  @unsaved.retain(verdict => not newest.verdicts.has(verdict))
+// Takes in what's saved now, whichever tabs saved it.
+pub fn HeldShelf.hear(edit self, listed: Shelf, receipts: [Solution]) {
+  claim @listed == listed
+  claim every verdict: Solution {
+    @unsaved.has(verdict) == ((old @unsaved).has(verdict) and not receipts.has(verdict))
+  }
+
+  // Whatever list another tab has left, it takes away no book that has a receipt or is waiting for
+  // one.
+  claim every verdict: Solution {
+    if receipts.has(verdict) or (old @unsaved).has(verdict) { holds(self, verdict) }
+  }
+
+  @listed = listed
+  @receipts = receipts
+  @unsaved.retain(verdict => not receipts.has(verdict))
 }
