@@ -9,6 +9,7 @@ const incuriousDog = [
   "muddy_water", "silent_night", "wet_galoshes", "missing_tonic", "no_romance", "no_grudges",
   "blank_blotter", "silent_dog",
 ]
+const emptyBottle = ["icy_water", "bare_face", "heron_slips", "no_grudges", "missing_tonic"]
 
 async function finish(tab, clues) {
   await tab.supply(clues)
@@ -34,6 +35,41 @@ async function stallBeforeSave(tab, keys) {
   }
 }
 
+// From now on, the tab's saves are refused under just the keys that match.
+function refuseSaves(tab, keys) {
+  return tab.call(keys => {
+    window.realSave ??= Storage.prototype.setItem
+    Storage.prototype.setItem = function (...values) {
+      if (keys && values[0].match(keys)) throw new DOMException("full", "QuotaExceededError")
+      return window.realSave.apply(this, values)
+    }
+  }, keys)
+}
+
+// Whether the warning is in the window, with nothing over it.
+function isWarned(tab) {
+  return tab.call(() => [...document.querySelectorAll("[role=alert]")].some(alert => {
+    const { x, y, width, height } = alert.getBoundingClientRect()
+    return alert.textContent.includes("Your changes couldn't be saved on this device.")
+      && y > -1 && y + height <= innerHeight
+      && alert.contains(document.elementFromPoint(x + width / 2, y + height / 2))
+  }))
+}
+
+// The controls that have something over them, once they've been scrolled to. So that the page is
+// asked to scroll both ways, they're tried in both orders.
+function coveredControls(tab) {
+  return tab.call(() => {
+    const controls = [...(document.querySelector("dialog") ?? document).querySelectorAll("button, a")]
+    return [...controls, ...controls.toReversed()].filter(control => {
+      control.scrollIntoView({ block: "nearest", behavior: "instant" })
+      const { x, y, width, height } = control.getBoundingClientRect()
+      return [y + 4, y + height / 2, y + height - 4]
+        .some(down => !control.contains(document.elementFromPoint(x + width / 2, down)))
+    }).map(control => control.textContent)
+  })
+}
+
 // Checks the shelf before and after a reload.
 async function expectShelf(tab, titles, trophies) {
   for (const _ of ["before", "after"]) {
@@ -44,7 +80,7 @@ async function expectShelf(tab, titles, trophies) {
   }
 }
 
-await run({
+const tests = {
   async "an idle tab that stalls takes no book off the shelf"(open) {
     const [tab, idle] = [await open(), await open()]
     await tab.press("Send for the Inspector")
@@ -73,4 +109,31 @@ await run({
     await pressed
     await expectShelf(await open(), ["Incurious Dog", "Late Quotation"], 1)
   },
-})
+}
+
+for (const [width, height] of [[1366, 768], [390, 844]]) {
+  tests[`at ${width} by ${height}, the warning stays until the shelf is saved`] = async open => {
+    const tab = await open()
+    await tab.resize(width, height)
+    await refuseSaves(tab, "shelf$")
+    await tab.press("Send for the Inspector")
+    assert.ok(!await isWarned(tab))
+    await tab.supply(lateQuotation)
+    assert.deepEqual(await coveredControls(tab), [])
+
+    const clues = emptyBottle.flatMap(clue => ["Turn the page", `[data-clue=${clue}]`]).slice(1)
+    const presses = ["Gather the guests", "Write another", ...clues, "Commissions", "li:nth-child(4) .cover"]
+    for (const label of presses) {
+      assert.ok(await isWarned(tab), `there's no warning before ${label}`)
+      await tab.press(label)
+    }
+
+    await refuseSaves(tab, null)
+    assert.ok(await isWarned(tab))
+    await tab.press("Send for the Inspector")
+    assert.ok(!await isWarned(tab))
+    await expectShelf(tab, ["Empty Bottle", "Late Quotation"], 0)
+  }
+}
+
+await run(tests)

@@ -65,6 +65,10 @@ pub fn titles(tab: BrowserTab) -> List<Text> {
 
 pub fn warnings(tab: BrowserTab) -> List<Text> { tab.texts(css(".notice[role=alert]")) }
 
+pub fn says_unsaved(tab: BrowserTab) -> Bool {
+  tab.has_text(css("body"), "Your changes couldn't be saved on this device.")
+}
+
 pub fn is_standing(tab: BrowserTab, solution: Str) -> Bool {
   tab.count(css(".mark.standing[data-solution='{solution}']")) == 1
 }

@@ -1,7 +1,9 @@
 // What becomes of the books when the browser refuses a save, or two tabs get in each other's way.
 import json
 import test_tabs { BrowserTab, css, open_tab }
-import ./helpers { counts, is_standing, long_book, offer, short_book, supply, titles, write }
+import ./helpers {
+  counts, is_standing, long_book, offer, says_unsaved, short_book, supply, titles, write,
+}
 
 with test_tabs
 
@@ -138,4 +140,10 @@ test "whichever earlier shelf a stalled tab saves, no finished book is lost" {
 
   kept = titles(open_tab("/"))
   expect kept.size == 4 and finished.all(title => kept.has(title))
+}
+
+test "the warning can't be dismissed" {
+  tab = write([])
+  choose_without_room(tab, "muddy_water")
+  expect says_unsaved(tab) and tab.count(css("[role=alert] button")) == 0
 }
