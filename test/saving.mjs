@@ -136,4 +136,27 @@ for (const [width, height] of [[1366, 768], [390, 844]]) {
   }
 }
 
+for (const [width, height] of [[1366, 768], [390, 844], [320, 568]]) {
+  for (const keys of ["draft$", "shelf$", "shelf/"]) {
+    tests[`at ${width} by ${height}, a refusal of ${keys} is told of everywhere, over no control`] = async open => {
+      const tab = await open("/?commission=3")
+      await tab.resize(width, height)
+      await tab.press("Send for the Inspector")
+      await refuseSaves(tab, `commission-3/${keys}`)
+      await tab.supply(lateQuotation)
+      const tour = [
+        "Gather the guests", "Write another", "The facts", "Close", "Your shelf", ".spine", "Summation",
+        "Commissions", "li:nth-child(1) .cover", "Send for the Inspector", "Why this inquiry?", "Close",
+      ]
+
+      for (const label of tour) {
+        await tab.press(label)
+        await tab.call(() => Promise.allSettled(document.querySelector("dialog")?.getAnimations().map(it => it.finished) ?? []))
+        assert.ok(await isWarned(tab), `there's no warning after ${label}`)
+        assert.deepEqual(await coveredControls(tab), [], `a control is covered after ${label}`)
+      }
+    }
+  }
+}
+
 await run(tests)

@@ -1,8 +1,8 @@
 // What becomes of the books when the browser refuses a save, or two tabs get in each other's way.
 import json
-import test_tabs { BrowserTab, css, open_tab }
+import test_tabs { BrowserTab, css, open_tab, wait }
 import ./helpers {
-  counts, is_standing, long_book, offer, says_unsaved, short_book, supply, titles, write,
+  counts, is_standing, long_book, offer, says_unsaved, short_book, supply, switch_to, titles, write,
 }
 
 with test_tabs
@@ -146,4 +146,28 @@ test "the warning can't be dismissed" {
   tab = write([])
   choose_without_room(tab, "muddy_water")
   expect says_unsaved(tab) and tab.count(css("[role=alert] button")) == 0
+}
+
+test "whichever commission is unsaved, the warning shows in another until all is saved" {
+  number = each(0..9)
+  tab = open_tab("/")
+  switch_to(tab, number)
+  tab.click("Send for the Inspector")
+  tab.set_storage_full(true)
+  tab.click(css(".offer:first-child"))
+  tab.set_storage_full(false)
+  switch_to(tab, (number + 1) % 9)
+  wait(24h)
+  expect says_unsaved(tab)
+  tab.click("Send for the Inspector")
+  expect not says_unsaved(tab)
+}
+
+test "the warning goes when another tab shelves the book that this one couldn't" {
+  tab = write(short_book[..2])
+  tab.click("Turn the page")
+  choose_without_room(tab, "teal_slips")
+  expect says_unsaved(tab)
+  supply(open_tab("/"), ["teal_slips"])
+  expect not says_unsaved(tab)
 }

@@ -2,7 +2,7 @@
 // with a plain model of what each should show, and of what should be saved.
 import json
 import test_tabs { BrowserTab, open_tab }
-import ./helpers { counts, offer, titles }
+import ./helpers { counts, offer, says_unsaved, titles }
 import ./rules/clues { Clue }
 import ./rules/draft { Draft }
 import ./rules/shelf { Shelf }
@@ -102,7 +102,11 @@ test "whichever saves are refused, two tabs show and save what a plain model doe
     }
 
     expect_saved(tab, model.saved)
-    for at, work in model.tabs { expect_counts(tabs[at], work.draft.clues) }
+    for at, work in model.tabs {
+      expect_counts(tabs[at], work.draft.clues)
+      expect says_unsaved(tabs[at])
+        == (work.draft != model.saved.draft or work.shelf.size > model.saved.shelf.size)
+    }
   }
 
   for tab in tabs {
