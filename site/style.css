@@ -27,6 +27,9 @@
 
 html, body { background: var(--night); }
 
+/* What's scrolled into view stops short of the warning, which stays at the top of the window. */
+html:has(.unsaved) { --warning-height: 1.9rem; scroll-padding-top: 5rem; }
+
 .prose { margin: 0; font-size: 1.05rem; line-height: 1.42; }
 
 .page-foot {

@@ -142,8 +142,10 @@ for (const [width, height] of [[1366, 768], [390, 844], [320, 568]]) {
       const tab = await open("/?commission=3")
       await tab.resize(width, height)
       await tab.press("Send for the Inspector")
+      await tab.supply(lateQuotation.slice(0, 1))
+      await tab.press("Turn the page")
       await refuseSaves(tab, `commission-3/${keys}`)
-      await tab.supply(lateQuotation)
+      await tab.supply(lateQuotation.slice(1))
       const tour = [
         "Gather the guests", "Write another", "The facts", "Close", "Your shelf", ".spine", "Summation",
         "Commissions", "li:nth-child(1) .cover", "Send for the Inspector", "Why this inquiry?", "Close",

@@ -13,6 +13,7 @@ import ./views/bookcase { Bookcase }
 import ./views/catalogue { Catalogue }
 import ./views/facts { Facts }
 import ./views/spread { Spread }
+import ./views/unsaved { UnsavedWarning }
 import ./words/closing
 import ./words/commissions
 
@@ -29,6 +30,7 @@ view Page() {
 
   <div class="light" id="top">
     <CameoShape/>
+    <UnsavedWarning/>
     <header class="masthead">
       <h1>"You Supply the Clues"</h1>
       if @commission != :original {

@@ -13,11 +13,19 @@ import ./saving { kept_draft, kept_shelf }
 const original_draft_key = "draft"
 const original_shelf_key = "shelf"
 
-live original_draft =
-  storage.slot(original_draft_key, Draft {}, from_text: text => sound_draft(:original, text))
+live original_draft = storage.slot(
+  original_draft_key,
+  Draft {},
+  from_text: text => sound_draft(:original, text),
+  shows_notice: false,
+)
 
-live original_shelf =
-  storage.slot(original_shelf_key, Shelf {}, from_text: text => sound_shelf(:original, text))
+live original_shelf = storage.slot(
+  original_shelf_key,
+  Shelf {},
+  from_text: text => sound_shelf(:original, text),
+  shows_notice: false,
+)
 
 // Every drawer lasts for the whole visit, so that a look at another commission loses neither an
 // Undo nor a save that the browser refused. A helper can't be kept in a list.
@@ -44,6 +52,17 @@ pub live written: List<Book> = @original.books
   + @seventh.contents.books
   + @eighth.contents.books
 
+// Whether any book in progress, or any book on the shelf, is in this tab alone.
+pub live has_unsaved = @original.has_unsaved
+  or @first.contents.has_unsaved
+  or @second.contents.has_unsaved
+  or @third.contents.has_unsaved
+  or @fourth.contents.has_unsaved
+  or @fifth.contents.has_unsaved
+  or @sixth.contents.has_unsaved
+  or @seventh.contents.has_unsaved
+  or @eighth.contents.has_unsaved
+
 // Draws its children with this commission's drawer.
 pub view WithDrawer(commission: Commission, children: view(drawer)) {
   match commission {
@@ -63,8 +82,21 @@ pub view WithDrawer(commission: Commission, children: view(drawer)) {
 helper numbered_drawer(commission: Commission) {
   live draft_key = "commission-{Int(commission)}/draft"
   live shelf_key = "commission-{Int(commission)}/shelf"
-  live draft = storage.slot(@draft_key, Draft {}, from_text: text => sound_draft(commission, text))
-  live shelf = storage.slot(@shelf_key, Shelf {}, from_text: text => sound_shelf(commission, text))
+
+  live draft = storage.slot(
+    @draft_key,
+    Draft {},
+    from_text: text => sound_draft(commission, text),
+    shows_notice: false,
+  )
+
+  live shelf = storage.slot(
+    @shelf_key,
+    Shelf {},
+    from_text: text => sound_shelf(commission, text),
+    shows_notice: false,
+  )
+
   pub live contents = drawer(commission, @draft_key, @draft, @shelf_key, @shelf)
 }
 
@@ -89,6 +121,7 @@ pub helper drawer(
 
   pub live damaged_draft = @draft.damage
   pub live damaged_shelf = @shelf.damage
+  pub live has_unsaved = @draft.is_unsaved or @shelf.is_unsaved
 
   pub live story = @draft.value.story(commission)
   pub live page_number = @draft.value.page

@@ -20,11 +20,12 @@ pub helper kept_draft(commission: Commission, key: Str, slot: storage.slot<Draft
   pub var damage: Text? = none
 
   pub live value = @held.shown()
+  pub live is_unsaved = @held.unsaved is not none
   live other_tabs = storage.watch(key, on.outside_change: look())
 
   task open { look() }
 
-  pub fn look() {
+  fn look() {
     was_damaged = replace(edit @is_damaged, false)
     text = Storage.get(:local, key) else {
       @held.salvage(Draft {})
@@ -62,7 +63,7 @@ pub helper kept_draft(commission: Commission, key: Str, slot: storage.slot<Draft
   }
 
   pub fn save_again() {
-    if @held.unsaved is not none {
+    if @is_unsaved {
       change(_ => {})
     }
   }
@@ -75,6 +76,7 @@ pub helper kept_shelf(commission: Commission, key: Str, slot: storage.slot<Shelf
   pub var damage: Text? = none
 
   pub live value = @held.shown()
+  pub live is_unsaved = not @held.unsaved.is_empty()
   live other_tabs = storage.watch(key, on.outside_change: look())
 
   task open { look() }

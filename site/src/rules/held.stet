@@ -20,7 +20,8 @@ pub fn HeldDraft.hear(edit self, newest: Draft) {
   claim @saved == newest
   claim (@unsaved is none) == (@shown() == newest)
 
-  // The reader's unsaved clues are kept if no other tab changed a clue. If one did, its book stands.
+  // The reader's unsaved clues are kept if no other tab changed a clue. If one did, its book
+  // stands.
   claim if newest.clues == old @saved.clues {
     @shown().clues == (old @shown()).clues
   } else {

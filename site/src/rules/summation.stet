@@ -59,13 +59,12 @@ pub fn calls_cleared(
 ) -> Bool {
   spec witness = clue.inquiry.witness
   claim result
-    == (witness is not none
-      and every solution: Solution {
-        if witness == solution.culprit {
-          not fits(commission, earlier_chapters, solution)
-            and not fits(commission, earlier_steps, solution)
-        }
-      })
+    == (witness is not none and every solution: Solution {
+      if witness == solution.culprit {
+        not fits(commission, earlier_chapters, solution)
+          and not fits(commission, earlier_steps, solution)
+      }
+    })
 
   // A reader who follows her argument on the board never finds that guest still a suspect.
   claim if result {

@@ -1,6 +1,7 @@
 // Small pieces that several views share.
 import icons { Icon }
 import widgets/dialog
+import ./unsaved { UnsavedWarning }
 
 // The focus comes here when a page is turned.
 pub view PageTitle(kicker: Str, title: Str) {
@@ -17,7 +18,7 @@ pub view NextButton(label: Str, on.press) {
   </button>
 }
 
-// A dialog that's laid over the book.
+// A dialog that's laid over the book. It hides the page's warning, so it has its own.
 pub view Folder(title: Str, children: view(), on.close) {
   <dialog.Dialog class="folder" aria-label={title} on.close={on.close()}>
     <header>
@@ -26,6 +27,7 @@ pub view Folder(title: Str, children: view(), on.close) {
         <Icon name={icons.x}/>
       </button>
     </header>
+    <UnsavedWarning/>
     children()
   </dialog.Dialog>
 }

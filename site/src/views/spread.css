@@ -22,7 +22,7 @@
   box-shadow: 3px 3px 0 #d9cdb0, 6px 6px 0 #b9ab8b, 0 1rem 2rem #0007;
 }
 
-.easel { position: sticky; top: 1rem; display: grid; height: var(--spread-height); }
+.easel { position: sticky; top: calc(1rem + var(--warning-height, 0rem)); display: grid; height: var(--spread-height); }
 
 @media (max-width: 56rem) {
   .spread { grid-template-columns: minmax(0, 1fr); max-width: 42rem; padding-inline: 0.6rem; }
