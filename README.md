@@ -17,13 +17,14 @@ of the six guests as the thief.
 - **The facts** has everything that's known before the first chapter.
 - **Commissions** has eight more puzzles, which are described below.
 - **Your shelf** keeps the books that you finish, and a link lends one to a friend. The shelf and the
-  books in progress are saved in your browser.
+  books in progress are saved in your browser, and a warning stays up while any of them isn't.
+- **In a high-contrast theme,** the board takes the theme's colors, and a suit that's out is hollow.
 
 It's written in Stet, whose pages are experimental, and has only been tried in Chromium. These need
 Node 22.15 or later:
 
     stet run --watch    # serves it at http://127.0.0.1:8080
-    stet test           # runs the tests, some of them in Chromium
+    stet test           # runs the tests, some of them in Chromium. --scripts adds those in test/
     stet prove          # proves the claims
     stet release        # writes the site to site/dist
 
@@ -89,7 +90,8 @@ saying what's ruled out. Three things that several rules depend on are only test
 - **That the list of all 904 books is right.** Links, the shelf, wins, trophies and the editor's hints
   and letter look books up in it. Each book's number, clues and verdict are compared with
   lent_books.txt and lent_commissions.txt.
-- **Saving in the browser, and keeping tabs in step.** This has a known bug, which is described below.
+- **Reading and writing the browser's storage, and hearing of other tabs' saves.** What a tab makes of
+  what it has read is proved, as described below.
 
 **Every commission can be won, and what it rules out is never counted or accused.** It's proved that
 each has a story that a reader could write and that closes in its last chapter, that no story runs
@@ -143,14 +145,35 @@ Reading the address is only tested. So is that each commission is saved under it
 `commission-3/draft` and `commission-3/shelf`. The original's are `draft` and `shelf`, which saved/
 records, so the build refuses to rename either.
 
-**A finished book reaches the shelf.** This is only tested, with refused saves, reloads and crashes at
-each of the presses that end one. A refused save is tried again after the next that works, in any
-commission. If the browser refuses every save until the tab is closed, the page says so, and the book
-is lost.
+**A finished book reaches the shelf, and no tab takes it off.** A tab saves only as it opens or when
+it's pressed. A browser has no lock on its storage, so one that stalls in a save can still put back an
+older list of books. Each newly finished book therefore also gets a receipt, which is a key of its own
+such as `shelf/96`, and is never removed. The shelf is the list together with the receipts, and a list
+that lacks one is mended at the next press or visit.
 
-There's a known bug here. If a tab's save is refused, and another tab then saves the same book or
-shelf, the first tab stops saving it, even when there's room. What it hasn't saved is lost on a
-reload. REVIEWS.md has the steps.
+**What a tab couldn't save is saved at its next clue or turn of a page,** in any commission or a lent
+book, once there's room. The shelf then has the books of every tab, once each. Unsaved clues are kept
+if no other tab has changed a clue, even if the saved book was damaged or erased. If another tab has,
+its book in progress stands, and a book that was finished here still reaches the shelf.
+
+It's proved that whatever list a tab reads, its shelf has each book that has a receipt or that it has
+yet to save, and that a book which it has yet to save stays so until it has a receipt. It's also proved
+that a saved book in progress replaces the tab's unsaved clues just when its own clues have changed.
+When the saves are made, and what they write, is only tested: with refused saves, reloads and crashes
+at each of the presses that end a book, against a plain model of two tabs, and with tabs that stall in
+Chromium.
+
+**The page says so while anything is unsaved.** The warning is at the top of the window and of each
+dialog, whichever commission is open. It can't be dismissed, keeps you from no control, and goes when
+the last book in progress or shelf is saved. This is only tested, at three sizes of window.
+
+Saving has these limits:
+
+- A browser that's killed can lose its last minute of saves.
+- A book whose shelf save was refused lives only in that tab once you press Write another. It's lost if
+  that tab is closed or reloaded while the warning shows.
+- If two tabs change the same book in progress at once, the later save stands, even if that tab had
+  stalled.
 
 **Damage to one saved book never costs you another, and you're told of it.** The shelf keeps every
 entry that can be read, in its order, even if the text around it is no longer JSON. The book in
@@ -160,7 +183,7 @@ commission, for the rest of the visit, and on later ones until a save replaces t
 happens, the text is put aside under its key with `.unread` after it, and then `.2` and so on. A tab
 that was open when the damage was done also keeps the books that it had on its shelf, and its own book
 in progress if no saved clue can be read. It saves that shelf when it next finishes a new book, so a
-reload before then loses the books that only it had.
+reload before then loses the books that only it had. A book that has a receipt is never one of those.
 
 It's proved that a repaired shelf has just the entries that were found, in order, and those that the
 tab had. It's also proved that the book that you're given back has only clues that could have been
@@ -193,7 +216,8 @@ that every short book gets advice, and that she names the right chapter. All 904
 word for word.
 
 These are only tested, though in every position of the game: that each guest can be unmasked in the
-original's eighth chapter, and that the editor's hints are right. The drawings are tested on examples.
+original's eighth chapter, and that the editor's hints are right. The drawings are tested on examples,
+and the board's contrast is measured through one book in a light and a dark high-contrast theme.
 
 **No proof reads English.** A test parses each clue's meaning, with a small glossary of its own, and
 compares it with the clue's code on all 144 solutions. A cleared witness's sentence is read in the
@@ -207,14 +231,17 @@ opening and passage, and that no commission's reasons contradict a clue.
 
 | In site/src | |
 |-|-|
-| rules/ | The solutions, the commissions, the clues, the detective, the story and the summation, with their claims |
+| rules/ | The solutions, the commissions, the clues, the detective, the story, the summation and what a tab has yet to save, with their claims |
 | words/ | The cast, and the prose of the chapters and the summation |
 | art/ | The portraits and the rooms, in SVG |
 | views/ | The book, the board and the dialogs |
 | address.stet | What an address asks for, and each book's link |
 | desk.stet | What's saved, in a drawer for each commission |
-| damage.stet | Notices saved text that's damaged, which rules/salvage.stet then reads |
+| saving.stet | Reads and writes a drawer's keys, and notices damage, which rules/salvage.stet then reads |
 | lent_books.txt, lent_commissions.txt | The 144 and the 760 books as they were published, for the tests |
+
+The scripts in test/ drive the built site in Chromium, for what a page test can't arrange: high
+contrast, a stalled tab, and the refusal of one key's saves.
 
 The detective always makes the same choice in the same position, so each solution ends exactly one
 book in a commission, and rules/library.stet works them all out when the page is built. The clues were
@@ -230,5 +257,8 @@ The page uses Stet's look, icons, dialog, tabs and toasts. It leaves out these p
 - **undo,** since there's only one step to take back, and it has to be checked against the saved book.
 - **toasts for Undo and the warnings of damage,** which have to stay. A toast would cover the offers
   on a phone, and its × would be one more way to lose the chapters.
+- **storage's own notice of a refused save,** which can be dismissed, and covers Gather the guests.
+- **storage.records for the shelf,** which has a key for each book too, but keeps them elsewhere than
+  the shelves that are already saved, and reads them only after the page has opened.
 - **the tabs widget for the chapters,** which are a table of contents. Turning to one moves the focus
   to its title, where the widget would keep it on the tab.
