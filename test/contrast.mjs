@@ -1,6 +1,7 @@
 #!/usr/bin/env node
 // Measures the pixels that Chromium draws for the board, and for the suits elsewhere, in a high-contrast theme.
 import assert from "node:assert/strict"
+import { unchristianPrayer } from "./support/books.mjs"
 import { run } from "./support/browser.mjs"
 
 async function openIn(theme, open, address) {
@@ -60,10 +61,6 @@ function expectToldApart(standing, others) {
   assert.ok(least >= 1.5 * most, `a standing suit has ${least} pixels, and another has ${most}`)
 }
 
-const winningBook = [
-  "icy_water", "empty_corridor", "steady_pulses", "silent_dog", "empty_grounds", "no_romance", "dark_prayer",
-]
-
 const tests = {}
 for (const theme of ["light", "dark"]) {
   tests[`the board can be read after muddy_water, in ${theme} high contrast`] = async open => {
@@ -97,7 +94,7 @@ for (const theme of ["light", "dark"]) {
 
     await check()
     await tab.press("Send for the Inspector")
-    for (const [at, clue] of winningBook.entries()) {
+    for (const [at, clue] of unchristianPrayer.entries()) {
       if (at > 0) await tab.press("Turn the page")
       await tab.call(clue => document.querySelector(`[data-clue=${clue}]`).focus(), clue)
       assert.notEqual((await tab.texts(".mark.threatened")).length, 0)

@@ -2,14 +2,8 @@
 // Saving in a real browser, whose saves are held up or refused one by one.
 import assert from "node:assert/strict"
 import { once } from "node:events"
+import { emptyBottle, incuriousDog, lateQuotation } from "./support/books.mjs"
 import { run } from "./support/browser.mjs"
-
-const lateQuotation = ["salt_water", "wet_brogues", "teal_slips"]
-const incuriousDog = [
-  "muddy_water", "silent_night", "wet_galoshes", "missing_tonic", "no_romance", "no_grudges",
-  "blank_blotter", "silent_dog",
-]
-const emptyBottle = ["icy_water", "bare_face", "heron_slips", "no_grudges", "missing_tonic"]
 
 async function finish(tab, clues) {
   await tab.supply(clues)

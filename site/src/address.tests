@@ -1,5 +1,5 @@
 import test_tabs { css, open_tab }
-import ./helpers { counts, expect_standing, finish, offer, warnings, winning_book, write }
+import ./helpers { counts, expect_standing, finish, offer, unchristian_prayer, warnings, write }
 
 with test_tabs
 
@@ -24,7 +24,7 @@ test "the seventh commission starts without the Doctor or the ice key, and opens
 }
 
 test "every page of a commission names it, and has its last chapter in place of the eighth" {
-  tab = finish(winning_book, at: "/?commission=1")
+  tab = finish(unchristian_prayer, at: "/?commission=1")
   expect counts(tab) == ["100", "40", "20", "12", "6", "3", "2", "1"]
   expect not tab.is_visible("Chapter Eight")
   for page in ["Summation", "Prologue", "Chapter One", "Chapter Seven"] {

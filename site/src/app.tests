@@ -1,5 +1,7 @@
 import test_tabs { css, open_tab }
-import ./helpers { expect_standing, is_standing, long_book, offer, supply, winning_book, write }
+import ./helpers {
+  expect_standing, incurious_dog, is_standing, offer, supply, unchristian_prayer, write,
+}
 
 with test_tabs
 
@@ -175,7 +177,7 @@ test "a double click doesn't choose a clue on the next page" {
 
 test "every page fits a small phone" {
   set_time_limit(2m)
-  (address, clues) = each(("/", long_book), ("/?commission=1", winning_book))
+  (address, clues) = each(("/", incurious_dog), ("/?commission=1", unchristian_prayer))
   tab = open_tab(address)
   tab.resize(340, 700)
   root = css("html")

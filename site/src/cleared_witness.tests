@@ -1,6 +1,6 @@
 // The sentence that finishes the thought, when a witness was cleared before the chapter opened.
 import test_tabs { BrowserTab, css, open_tab }
-import ./helpers { finish, offer, supply, winning_book, write }
+import ./helpers { finish, offer, supply, unchristian_prayer, write }
 
 with test_tabs
 
@@ -51,7 +51,7 @@ test "there's no sentence for a suspect, even if her own word then clears her" {
 }
 
 test "a step has its chapter's sentence, and a red herring only its fact" {
-  tab = finish(winning_book, at: "/?commission=1")
+  tab = finish(unchristian_prayer, at: "/?commission=1")
   expect tab.texts(css(".herring"))[1] == "Ch. 6 Lady Heron swore that nobody had stolen for love."
   expect tab.texts(css(".argument li:last-child p")) == [
     "“Canon Teal said he had overheard a curse. {prayer} {so_revenge} That rules out love and money.”",

@@ -1,6 +1,8 @@
 // What the page does with saved text that has been damaged from outside.
 import test_tabs { BrowserTab, css, open_tab }
-import ./helpers { expect_standing, long_book, open_saved, short_book, supply, titles, warnings }
+import ./helpers {
+  expect_standing, incurious_dog, late_quotation, open_saved, supply, titles, warnings,
+}
 
 with test_tabs
 
@@ -32,7 +34,7 @@ test "a damaged entry on the shelf costs no other book, and later books are adde
   tab.click("Close")
 
   tab.click("Send for the Inspector")
-  supply(tab, short_book)
+  supply(tab, late_quotation)
   expect warnings(tab) == [part_of_shelf]
   tab.reload()
   expect titles(tab) == ["Incurious Dog", "Steamed Letter", "Late Quotation"]
@@ -119,7 +121,7 @@ test "whatever befalls an entry, and whenever, the others are kept and the reade
 test "whatever befalls a clue, and whenever, the earlier ones are kept and the reader is told" {
   set_time_limit(2m)
   (at, harm, arrival) = (each(0, 1, 7), each(Harm.all), each(Arrival.all))
-  clues = long_book.map(clue => "\"{clue}\"")
+  clues = incurious_dog.map(clue => "\"{clue}\"")
   text = harmed(`{"clues":[`, clues, `],"page":8}`, at, harm)
   counts: List<Text> = ["144", "48", "24", "12", "6", "4", "3", "2"]
   warning = if at == 0 { whole_book } else { part_of_book }
@@ -140,7 +142,7 @@ test "a first visit and a sound save get no warning" {
   tab = open_saved()
   expect warnings(tab) == [] and tab.stored_keys(:local) == []
   tab.click("Send for the Inspector")
-  supply(tab, short_book)
+  supply(tab, late_quotation)
   tab.reload()
   expect warnings(tab) == [] and tab.stored_keys(:local) == ["draft", "shelf", "shelf/96"]
 }
@@ -171,7 +173,7 @@ test "while the storage is full, the reader goes on, and damaged text waits to b
   tab.set_storage_full(true)
   tab.click("Chapter One")
   tab.click("Rewrite from here")
-  supply(tab, short_book)
+  supply(tab, late_quotation)
   expect titles(tab) == ["Incurious Dog", "Steamed Letter", "Late Quotation"]
   expect tab.stored(:local, "draft") == damaged_book
   expect tab.stored(:local, "shelf") == damaged_shelf

@@ -1,6 +1,6 @@
 import json
 import test_tabs { BrowserTab, css, open_blank_tab }
-import ./helpers { expect_standing, finish, offer, short_book, write }
+import ./helpers { expect_standing, finish, late_quotation, offer, write }
 import ./rules/shelf { Shelf }
 
 with test_tabs
@@ -64,7 +64,7 @@ fn saved_books(tab: BrowserTab) -> List<Text> {
 
 // A tab that's frozen, or in the back/forward cache, doesn't hear of another tab's saves.
 test "a tab that has been asleep doesn't throw away the book that was written meanwhile" {
-  tab = finish(short_book)
+  tab = finish(late_quotation)
   newer = `{"clues":["icy_water","empty_corridor","no_grudges"],"page":3}`
   tab.store(:local, "draft", newer, is_heard: false)
   tab.click("Write another")

@@ -1,5 +1,27 @@
-// Steps that the page's tests share.
+// The books and the steps that the page's tests share.
 import test_tabs { BrowserTab, css, open_blank_tab, open_tab }
+
+// Each book is named by its title, as it is in test/support/books.mjs.
+
+// Three chapters, in which the Canon gives himself away.
+pub const late_quotation: List<Text> = ["salt_water", "wet_brogues", "teal_slips"]
+
+// Five chapters, in which Lady Heron does.
+pub const empty_bottle: List<Text> = [
+  "icy_water", "bare_face", "heron_slips", "no_grudges", "missing_tonic",
+]
+
+// All eight chapters, in which Lola Plover lies and four clues are red herrings.
+pub const incurious_dog: List<Text> = [
+  "muddy_water", "silent_night", "wet_galoshes", "missing_tonic", "no_romance", "no_grudges",
+  "blank_blotter", "silent_dog",
+]
+
+// Seven chapters, which win the first commission.
+pub const unchristian_prayer: List<Text> = [
+  "icy_water", "empty_corridor", "steady_pulses", "silent_dog", "empty_grounds", "no_romance",
+  "dark_prayer",
+]
 
 pub fn offer(clue: Str) -> Text { css("[data-clue={clue}]") }
 
@@ -17,21 +39,6 @@ pub fn supply(tab: BrowserTab, clues: [Text]) {
     tab.click(offer(clue))
   }
 }
-
-// A book of eight chapters, in which Lola Plover lies and four clues are red herrings.
-pub const long_book: List<Text> = [
-  "muddy_water", "silent_night", "wet_galoshes", "missing_tonic", "no_romance", "no_grudges",
-  "blank_blotter", "silent_dog",
-]
-
-// A book of three chapters, in which the Canon gives himself away.
-pub const short_book: List<Text> = ["salt_water", "wet_brogues", "teal_slips"]
-
-// A book that wins the first commission.
-pub const winning_book: List<Text> = [
-  "icy_water", "empty_corridor", "steady_pulses", "silent_dog", "empty_grounds", "no_romance",
-  "dark_prayer",
-]
 
 // Writes a whole book, and turns to its summation.
 pub fn finish(clues: [Text], at: Str = "/") -> BrowserTab {

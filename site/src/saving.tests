@@ -2,14 +2,11 @@
 import json
 import test_tabs { BrowserTab, css, open_tab, wait }
 import ./helpers {
-  counts, is_standing, long_book, offer, says_unsaved, short_book, supply, switch_to, titles, write,
+  counts, empty_bottle, incurious_dog, is_standing, late_quotation, offer, says_unsaved, supply,
+  switch_to, titles, write,
 }
 
 with test_tabs
-
-const empty_bottle: List<Text> = [
-  "icy_water", "bare_face", "heron_slips", "no_grudges", "missing_tonic",
-]
 
 fn choose_without_room(tab: BrowserTab, clue: Str) {
   tab.set_storage_full(true)
@@ -28,14 +25,14 @@ fn trophies(tab: BrowserTab) -> List<Text> {
 }
 
 test "after a refused save and another tab's book, the shelf has the books of both" {
-  tab = write(long_book[..7])
+  tab = write(incurious_dog[..7])
   tab.click("Turn the page")
   choose_without_room(tab, "silent_dog")
 
   other = open_tab("/")
   other.click("Chapter One")
   other.click("Rewrite from here")
-  supply(other, short_book)
+  supply(other, late_quotation)
   other.close()
 
   tab.click("Gather the guests")
@@ -74,7 +71,7 @@ test "a clue that couldn't be saved gives way to one that another tab chose" {
 }
 
 test "turning a page of a lent book saves what couldn't be saved" {
-  tab = write(short_book[..2])
+  tab = write(late_quotation[..2])
   tab.click("Turn the page")
   choose_without_room(tab, "teal_slips")
   tab.click("Your shelf")
@@ -94,7 +91,7 @@ test "a book that another tab couldn't shelve is shelved at a press, even one th
 }
 
 test "unsaved clues outlast damage to the saved book, and a storage that's emptied to make room" {
-  tab = write(long_book[..2])
+  tab = write(incurious_dog[..2])
   tab.click("Turn the page")
   choose_without_room(tab, "wet_galoshes")
   tab.store(
@@ -164,7 +161,7 @@ test "whichever commission is unsaved, the warning shows in another until all is
 }
 
 test "the warning goes when another tab shelves the book that this one couldn't" {
-  tab = write(short_book[..2])
+  tab = write(late_quotation[..2])
   tab.click("Turn the page")
   choose_without_room(tab, "teal_slips")
   expect says_unsaved(tab)

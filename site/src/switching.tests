@@ -1,6 +1,8 @@
 // Each commission keeps its own book, whatever happens to the others.
 import test_tabs { BrowserTab, css, open_blank_tab, open_tab }
-import ./helpers { counts, expect_standing, offer, short_book, supply, switch_to, warnings, write }
+import ./helpers {
+  counts, expect_standing, late_quotation, offer, supply, switch_to, warnings, write,
+}
 
 with test_tabs
 
@@ -107,7 +109,7 @@ test "each commission has its own Undo, which another's clue doesn't end" {
 test "a book that couldn't be saved outlasts a look at another commission" {
   tab = write([], at: "/?commission=3")
   tab.set_storage_full(true)
-  supply(tab, short_book)
+  supply(tab, late_quotation)
   switch_to(tab, 6)
   switch_to(tab, 3)
   expect counts(tab) == ["90", "30", "6", "1"]
@@ -135,7 +137,7 @@ test "a finished book that a crash kept off the shelf is shelved, whichever comm
 test "a refused save is made good by the next that works, even in another commission" {
   tab = write([], at: "/?commission=3")
   tab.set_storage_full(true)
-  supply(tab, short_book)
+  supply(tab, late_quotation)
   switch_to(tab, 6)
 
   // The retry mustn't replace a book that another tab has saved meanwhile.

@@ -2,7 +2,7 @@
 // with a plain model of what each should show, and of what should be saved.
 import json
 import test_tabs { BrowserTab, open_tab }
-import ./helpers { counts, offer, says_unsaved, titles }
+import ./helpers { counts, finish, offer, says_unsaved, titles }
 import ./rules/clues { Clue }
 import ./rules/draft { Draft }
 import ./rules/shelf { Shelf }

@@ -1,7 +1,8 @@
 import json
 import test_tabs { css, open_blank_tab, open_tab }
 import ../helpers {
-  counts, expect_standing, finish, long_book, open_saved, short_book, supply, warnings, write,
+  counts, expect_standing, finish, incurious_dog, late_quotation, open_saved, supply, warnings,
+  write,
 }
 import ../rules/shelf { Shelf }
 
@@ -15,8 +16,8 @@ test "an unfinished book isn't shelved" {
 }
 
 test "each finished book is shelved once, and only a long one wins a trophy" {
-  tab = finish(short_book)
-  for clues in [long_book, short_book] {
+  tab = finish(late_quotation)
+  for clues in [incurious_dog, late_quotation] {
     tab.click("Write another")
     supply(tab, clues)
     tab.click("Gather the guests")
@@ -32,7 +33,7 @@ test "each finished book is shelved once, and only a long one wins a trophy" {
 }
 
 test "reading an old book leaves the one in progress as it was" {
-  tab = finish(short_book)
+  tab = finish(late_quotation)
   tab.click("Write another")
   supply(tab, ["icy_water"])
   tab.click("Your shelf")
@@ -49,7 +50,7 @@ test "reading an old book leaves the one in progress as it was" {
 }
 
 test "a friend can read a lent book, which doesn't go on their shelf" {
-  tab = finish(long_book)
+  tab = finish(incurious_dog)
   tab.click("Lend it to a friend")
   (_, some(query)) = (tab.copied() else "").cut('?') else panic("no link was copied")
 
@@ -73,10 +74,10 @@ test "a link to no book says so" {
 }
 
 test "a book that's finished while the storage is full is shelved once there's room" {
-  tab = write(short_book[..2])
+  tab = write(late_quotation[..2])
   tab.click("Turn the page")
   tab.set_storage_full(true)
-  supply(tab, short_book[2..])
+  supply(tab, late_quotation[2..])
   tab.set_storage_full(false)
   tab.click("Gather the guests")
 
@@ -87,9 +88,9 @@ test "a book that's finished while the storage is full is shelved once there's r
 }
 
 test "the same ending under three commissions is three books, each in its own group" {
-  expect counts(finish(short_book)) == ["144", "48", "12", "1"]
-  expect counts(finish(short_book, at: "/?commission=3")) == ["90", "30", "6", "1"]
-  tab = finish(short_book, at: "/?commission=6")
+  expect counts(finish(late_quotation)) == ["144", "48", "12", "1"]
+  expect counts(finish(late_quotation, at: "/?commission=3")) == ["90", "30", "6", "1"]
+  tab = finish(late_quotation, at: "/?commission=6")
   expect counts(tab) == ["100", "40", "12", "1"]
 
   tab.reload()

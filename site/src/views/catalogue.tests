@@ -1,5 +1,7 @@
 import test_tabs { BrowserTab, css, open_tab }
-import ../helpers { counts, finish, long_book, short_book, switch_to, winning_book, write }
+import ../helpers {
+  counts, finish, incurious_dog, late_quotation, switch_to, unchristian_prayer, write,
+}
 
 with test_tabs
 
@@ -48,12 +50,12 @@ test "a clue or a short book begins a commission, and only a full-length book wi
   tab = write([], at: "/?commission=8")
   expect progress(tab) == "-, -, -, -, -, -, -, -, -"
 
-  finish(short_book, at: "/?commission=3").click("Write another")
-  finish(winning_book, at: "/?commission=1").click("Write another")
+  finish(late_quotation, at: "/?commission=3").click("Write another")
+  finish(unchristian_prayer, at: "/?commission=1").click("Write another")
   _ = write(["dry_boots"], at: "/?commission=7")
   expect progress(tab) == "-, Won, -, Begun, -, -, -, Begun, -"
 
-  _ = finish(long_book)
+  _ = finish(incurious_dog)
   tab.reload()
   expect progress(tab) == "Won, Won, -, Begun, -, -, -, Begun, -"
 }

@@ -1,12 +1,12 @@
 import test_tabs { css, open_tab }
 import ../helpers {
-  expect_standing, finish, is_standing, long_book, short_book, supply, winning_book,
+  expect_standing, finish, incurious_dog, is_standing, late_quotation, supply, unchristian_prayer,
 }
 
 with test_tabs
 
 test "the summation argues from the reader's clues to the last solution" {
-  tab = finish(long_book)
+  tab = finish(incurious_dog)
   expect tab.texts(css("#page-title")) == ["The Case of the Incurious Dog"]
   expect tab.texts(css(".herring .chapter")) == ["Ch. 3", "Ch. 5", "Ch. 6", "Ch. 7"]
   expect tab.texts(css(".argument .chapter")) == ["Ch. 1", "Ch. 8", "Ch. 4", "Ch. 2"]
@@ -31,14 +31,14 @@ test "the summation argues from the reader's clues to the last solution" {
 }
 
 test "a thief who told no lie isn't accused of one" {
-  tab = finish(short_book)
+  tab = finish(late_quotation)
   expect tab.texts(css(".accusation h3"))
     == ["“It was Canon Teal, with the diving suit, for revenge.”"]
   expect tab.count(css(".reproach")) == 0 and tab.count(css(".herring")) == 0
 }
 
 test "the board follows the argument" {
-  tab = finish(long_book)
+  tab = finish(incurious_dog)
   tab.hover(css(".argument li:nth-child(2)"))
   expect_standing(tab, 16)
   expect is_standing(tab, "coot fishing_rod love") and tab.count(css(".mark.struck")) == 32
@@ -48,7 +48,7 @@ test "the board follows the argument" {
 }
 
 test "the board stops following the argument when another tab turns the page" {
-  tab = finish(long_book)
+  tab = finish(incurious_dog)
   other = open_tab("/")
   tab.hover(css(".argument li:nth-child(2)"))
   expect_standing(tab, 16)
@@ -59,14 +59,14 @@ test "the board stops following the argument when another tab turns the page" {
 }
 
 test "the board doesn't follow the argument of a book that another tab has replaced" {
-  tab = finish(long_book)
+  tab = finish(incurious_dog)
   other = open_tab("/")
   tab.hover(css(".argument li:nth-child(2)"))
   expect_standing(tab, 16)
 
   other.click("Write another")
   tab.hover(css("h1"))
-  supply(other, short_book)
+  supply(other, late_quotation)
   other.click("Gather the guests")
   expect tab.texts(css("#page-title")) == ["The Case of the Late Quotation"]
   expect_standing(tab, 1)
@@ -74,7 +74,7 @@ test "the board doesn't follow the argument of a book that another tab has repla
 }
 
 test "a commission's summation starts from its count, and no step rules out again what it did" {
-  tab = finish(winning_book, at: "/?commission=1")
+  tab = finish(unchristian_prayer, at: "/?commission=1")
   expect tab.has_text(css(".leaf"), "There were 100 ways")
   expect tab.texts(css(".premise"))
     == ["“I take as given what was ruled out before I came: Canon Teal and the otter.”"]

@@ -1,7 +1,8 @@
 import json
 import test_tabs { BrowserTab, css, open_tab }
 import ../helpers {
-  counts, expect_standing, finish, long_book, offer, short_book, supply, winning_book, write,
+  counts, expect_standing, finish, incurious_dog, late_quotation, offer, supply, unchristian_prayer,
+  write,
 }
 import ../rules/library { books }
 import ../rules/shelf { Shelf }
@@ -9,14 +10,14 @@ import ../rules/shelf { Shelf }
 with test_tabs
 
 test "the closing chapter says how early it is" {
-  tab = write(short_book)
+  tab = write(late_quotation)
   expect tab.texts(css(".closure")) == ["Somebody is guilty, 5 chapters too soon."]
   tab.click("Chapter Two")
   expect tab.count(css(".closure")) == 0
 }
 
 test "the editor sends a short book back to where it went wrong" {
-  tab = finish(short_book)
+  tab = finish(late_quotation)
   expect tab.has_text(css(".letter"), "over in 3 chapters")
 
   // Salt water can last for eight chapters, but only with dry boots.
@@ -45,7 +46,7 @@ fn letter(clues: [Text]) -> Text {
 }
 
 test "a reader who took the smaller number is told that the larger was safer" {
-  expect letter(short_book)
+  expect letter(late_quotation)
     == "Ingenious, but it’s over in 3 chapters, and we are paying for 8. "
       + "It was your clue in Chapter Two that let her finish early. It left 12 solutions and 3 "
       + "suspects. Another would have left 24 solutions and 6 suspects, and could have gone the "
@@ -73,7 +74,7 @@ test "a reader whom the numbers couldn't have helped is told to ask the editor" 
 }
 
 test "a book of eight chapters is accepted, and another can be begun" {
-  tab = finish(long_book)
+  tab = finish(incurious_dog)
   expect tab.has_text(css(".letter"), "We shall bind it in gilt.")
   expect tab.texts(css(".page-foot .primary")) == ["Write another"]
   tab.click("Write another")
@@ -93,7 +94,7 @@ test "a commission's letter wants its own length, and compares with the best off
 }
 
 test "a full-length book wins its commission and no trophy, and the button opens the next" {
-  tab = finish(winning_book, at: "/?commission=1")
+  tab = finish(unchristian_prayer, at: "/?commission=1")
   expect tab.has_text(css(".letter"), "All 7 chapters") and tab.count(css(".trophies")) == 0
   tab.click("Lend it to a friend")
   expect (tab.copied() else "").ends_with("/?commission=1&book=18")
@@ -118,13 +119,13 @@ fn win(tab: BrowserTab, numbers: [Int]) {
 }
 
 test "the button opens the first commission that isn't won, and goes when all eight are" {
-  tab = finish(long_book)
+  tab = finish(incurious_dog)
   expect tab.is_visible("Open Commission 1")
   win(tab, [1, 2, 4, 8])
   expect tab.is_visible("Open Commission 3")
   win(tab, [3, 5, 6, 7])
   expect tab.texts(css(".page-foot button")) == ["Lend it to a friend", "Write another"]
 
-  other = finish(winning_book, at: "/?commission=1")
+  other = finish(unchristian_prayer, at: "/?commission=1")
   expect other.has_text(css(".letter"), "That makes all eight commissions")
 }

@@ -1,6 +1,7 @@
 import test_tabs { BrowserTab, css, open_blank_tab, open_tab, wait }
 import ../helpers {
-  counts, expect_standing, finish, is_standing, long_book, offer, open_saved, short_book, write,
+  counts, expect_standing, finish, incurious_dog, is_standing, late_quotation, offer, open_saved,
+  write,
 }
 
 with test_tabs
@@ -9,7 +10,7 @@ const seven_counts: List<Text> = ["144", "48", "24", "12", "6", "4", "3", "2"]
 
 // Writes seven chapters, and throws away all but the first.
 fn rewritten() -> BrowserTab {
-  tab = write(long_book[..7])
+  tab = write(incurious_dog[..7])
   tab.click("Chapter Two")
   expect not tab.is_visible("Undo")
   tab.click("Rewrite from here")
@@ -44,7 +45,7 @@ test "the offer ends with the next clue, or a reload" {
 }
 
 test "after two rewrites, Undo takes back only the second" {
-  tab = write(long_book[..7])
+  tab = write(incurious_dog[..7])
   for chapter in ["Chapter Five", "Chapter Two"] {
     tab.click(chapter)
     tab.click("Rewrite from here")
@@ -61,7 +62,7 @@ test "Undo leaves alone a book that another tab has changed, unheard, and shows 
     (`{"clues":["muddy_water","silent_night"],"page":2}`, 24),
     (`{"clues":[],"page":1}`, 144),
   )
-  tab = write(long_book[..3])
+  tab = write(incurious_dog[..3])
   tab.click("Chapter Two")
 
   // If the rewrite couldn't be saved, this tab's book is in its memory alone.
@@ -95,7 +96,7 @@ test "another tab's turning of pages keeps the offer, and its clue ends it for g
 }
 
 test "Undo opens the page that this reader was on, wherever another tab had turned to" {
-  tab = write(short_book[..2])
+  tab = write(late_quotation[..2])
   tab.store(:local, "draft", `{"clues":["salt_water","wet_brogues"],"page":0}`, is_heard: false)
   tab.click("Rewrite from here")
   tab.click("Undo")
@@ -103,20 +104,20 @@ test "Undo opens the page that this reader was on, wherever another tab had turn
 }
 
 test "a rewrite that found another book, and did nothing, offers no Undo" {
-  tab = write(short_book[..2])
+  tab = write(late_quotation[..2])
   tab.store(:local, "draft", `{"clues":["salt_water"],"page":2}`, is_heard: false)
   tab.click("Rewrite from here")
   expect counts(tab) == ["144", "48"] and not tab.is_visible("Undo")
 }
 
 test "the buttons under the editor's letter offer no Undo" {
-  tab = finish(short_book)
+  tab = finish(late_quotation)
   tab.click(each("Write another", "Rewrite from Chapter Two"))
   expect tab.count(css(".offer")) == 3 and not tab.is_visible("Undo")
 }
 
 test "a lent book has no Undo, and the reader's own still has it afterwards" {
-  tab = write(short_book)
+  tab = write(late_quotation)
   tab.click("Rewrite from here")
   tab.click("Your shelf")
   tab.click(css(".spine"))
