@@ -1,6 +1,6 @@
 import test_tabs { css, open_tab }
 import ./helpers {
-  expect_standing, incurious_dog, is_standing, offer, supply, unchristian_prayer, write,
+  counts, expect_standing, incurious_dog, is_standing, offer, supply, unchristian_prayer, write,
 }
 
 with test_tabs
@@ -38,7 +38,7 @@ test "each offer says what it would leave" {
   expect is_standing(tab, "plover diving_suit fear")
   expect tab.texts(css(".note em"))
     == ["That clears Colonel Coot, Canon Teal and Freddie Snipe, and rules out the aquarium."]
-  expect tab.texts(css("nav b")) == ["144", "48", "12"]
+  expect counts(tab) == ["144", "48", "12"]
 }
 
 test "a result that no solution allows isn't offered" {
@@ -88,7 +88,7 @@ test "rewriting a chapter takes back its clue and the later ones" {
   tab.click("Rewrite from here")
   expect_standing(tab, 144)
   supply(tab, ["icy_water"])
-  expect tab.texts(css("nav b")) == ["144", "48"]
+  expect counts(tab) == ["144", "48"]
   expect is_standing(tab, "coot ice_key love")
 }
 
@@ -172,7 +172,7 @@ test "a double click doesn't choose a clue on the next page" {
   tab.double_click(offer("muddy_water"))
   expect tab.texts(css(".note strong")) == ["The water tasted of mud."]
   tab.double_click("Turn the page")
-  expect tab.texts(css("nav b")) == ["144", "48"] and tab.count(css(".offer")) == 3
+  expect counts(tab) == ["144", "48"] and tab.count(css(".offer")) == 3
 }
 
 test "every page fits a small phone" {

@@ -1,6 +1,6 @@
 // The sentence that finishes the thought, when a witness was cleared before the chapter opened.
 import test_tabs { BrowserTab, css, open_tab }
-import ./helpers { finish, offer, supply, unchristian_prayer, write }
+import ./helpers { finish, lend, offer, supply, unchristian_prayer, write }
 
 with test_tabs
 
@@ -50,7 +50,7 @@ test "there's no sentence for a suspect, even if her own word then clears her" {
   expect tab.has_text(css(".note"), "{romance} That clears Lady Heron")
 }
 
-test "a step has its chapter's sentence, and a red herring only its fact" {
+test "a step has the sentence when the commission cleared its witness, and a red herring never" {
   tab = finish(unchristian_prayer, at: "/?commission=1")
   expect tab.texts(css(".herring"))[1] == "Ch. 6 Lady Heron swore that nobody had stolen for love."
   expect tab.texts(css(".argument li:last-child p")) == [
@@ -71,10 +71,9 @@ test "a lent book has the sentence too" {
 test "a chapter gains no sentence when its witness is cleared later" {
   tab = finish(["icy_water", "bare_face", "no_romance", "silent_night", "dark_prayer"])
   expect tab.has_text(css(".accusation h3"), "It was Freddie Snipe")
-  tab.click("Lend it to a friend")
-  query = tab.copied()?.cut('?').1 else panic("a link was copied")
+  link = lend(tab)
   is_lent = each(false, true)
-  reader = if is_lent { open_tab("/?{query}", browser: "friend") } else { tab }
+  reader = if is_lent { open_tab(link, browser: "friend") } else { tab }
 
   expect not note_in(reader, "Chapter Three").contains("already been cleared")
   expect not note_in(reader, "Chapter Four").contains("already been cleared")

@@ -1,7 +1,7 @@
 // What the page does with saved text that has been damaged from outside.
 import test_tabs { BrowserTab, css, open_tab }
 import ./helpers {
-  expect_standing, incurious_dog, late_quotation, open_saved, supply, titles, warnings,
+  counts, expect_standing, incurious_dog, late_quotation, open_saved, supply, titles, warnings,
 }
 
 with test_tabs
@@ -51,7 +51,7 @@ test "a book in progress is kept up to its first clue that can't be read" {
   supply(tab, ["wet_galoshes"])
   expect warnings(tab) == [part_of_book]
   tab.reload()
-  expect tab.texts(css("nav b")) == ["144", "48", "24", "12"]
+  expect counts(tab) == ["144", "48", "24", "12"]
   expect tab.stored(:local, "draft.unread") == damaged_book
 }
 
@@ -123,13 +123,13 @@ test "whatever befalls a clue, and whenever, the earlier ones are kept and the r
   (at, harm, arrival) = (each(0, 1, 7), each(Harm.all), each(Arrival.all))
   clues = incurious_dog.map(clue => "\"{clue}\"")
   text = harmed(`{"clues":[`, clues, `],"page":8}`, at, harm)
-  counts: List<Text> = ["144", "48", "24", "12", "6", "4", "3", "2"]
+  left: List<Text> = ["144", "48", "24", "12", "6", "4", "3", "2"]
   warning = if at == 0 { whole_book } else { part_of_book }
 
   tab = open_saved()
   damage(tab, "draft", text, arrival)
   if arrival != :unheard {
-    expect tab.texts(css("nav b")) == counts[..=at] and warnings(tab) == [warning]
+    expect counts(tab) == left[..=at] and warnings(tab) == [warning]
   }
 
   tab.click("Chapter One")
@@ -152,7 +152,7 @@ test "every tab warns of both, even over a lent book, and they go on from the sa
   other = open_tab("/?book=64")
   supply(tab, ["wet_galoshes"])
   other.click("Go to your own book")
-  expect other.texts(css("nav b")) == ["144", "48", "24", "12"]
+  expect counts(other) == ["144", "48", "24", "12"]
   expect warnings(tab) == [part_of_shelf, part_of_book] and warnings(other) == warnings(tab)
 }
 
@@ -181,7 +181,7 @@ test "while the storage is full, the reader goes on, and damaged text waits to b
   tab.set_storage_full(false)
   tab.click("Gather the guests")
   tab.reload()
-  expect tab.texts(css("nav b")) == ["144", "48", "12", "1"]
+  expect counts(tab) == ["144", "48", "12", "1"]
   expect titles(tab) == ["Incurious Dog", "Steamed Letter", "Late Quotation"]
   expect tab.stored(:local, "draft.unread") == damaged_book
   expect tab.stored(:local, "shelf.unread") == damaged_shelf

@@ -1,6 +1,6 @@
 import json
 import test_tabs { BrowserTab, css, open_blank_tab }
-import ./helpers { expect_standing, finish, late_quotation, offer, write }
+import ./helpers { counts, expect_standing, finish, late_quotation, offer, write }
 import ./rules/shelf { Shelf }
 
 with test_tabs
@@ -69,7 +69,7 @@ test "a tab that has been asleep doesn't throw away the book that was written me
   tab.store(:local, "draft", newer, is_heard: false)
   tab.click("Write another")
   expect tab.stored(:local, "draft") == newer
-  expect tab.texts(css("nav b")) == ["144", "48", "24", "15"]
+  expect counts(tab) == ["144", "48", "24", "15"]
 }
 
 test "a tab that has been asleep doesn't add its clue to another book" {

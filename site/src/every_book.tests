@@ -5,7 +5,7 @@
 // clues so far say what has to be standing and on offer, without any help from the code that the
 // page uses.
 import test_tabs { BrowserTab, css }
-import ./helpers { offer, write }
+import ./helpers { counts, lend, offer, write }
 import ./lent_books { lent_books, link_to }
 import ./rules/clues { Clue, Inquiry }
 import ./rules/commission { Commission }
@@ -134,7 +134,7 @@ fn expect_outcome(tab: BrowserTab, commission: Commission, clues: [Clue]) {
   expect tab.count(css(".mark.struck")) == beginning_with(commission, earlier).size - left.size
   expect tab.texts(css(".note"))
     == [clue_words(commission, earlier, clue) + inference(commission, earlier, clue)]
-  expect tab.texts(css("nav b")) == List.filled_by(
+  expect counts(tab) == List.filled_by(
     clues.size + 1,
     chapter => "{beginning_with(commission, clues[..chapter]).size}",
   )
@@ -158,8 +158,7 @@ fn expect_ending(tab: BrowserTab, book: Book, shown: Str) {
     expect tab.texts(css(".count")) == [left]
   }
 
-  tab.click("Lend it to a friend")
-  expect (tab.copied() else "").ends_with("/" + link_to(book))
+  expect lend(tab) == "/" + link_to(book)
 }
 
 // The editor blames the first clue after which no book reaches the last chapter.

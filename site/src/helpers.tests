@@ -26,8 +26,8 @@ pub const unchristian_prayer: List<Text> = [
 pub fn offer(clue: Str) -> Text { css("[data-clue={clue}]") }
 
 // Opens a new book, and chooses these clues. It stays on the last one's chapter.
-pub fn write(clues: [Text], at: Str = "/") -> BrowserTab {
-  tab = open_tab(at)
+pub fn write(clues: [Text], at: Str = "/", browser: Str = "tab") -> BrowserTab {
+  tab = open_tab(at, browser: browser)
   tab.click("Send for the Inspector")
   supply(tab, clues)
   tab
@@ -41,10 +41,17 @@ pub fn supply(tab: BrowserTab, clues: [Text]) {
 }
 
 // Writes a whole book, and turns to its summation.
-pub fn finish(clues: [Text], at: Str = "/") -> BrowserTab {
-  tab = write(clues, at: at)
+pub fn finish(clues: [Text], at: Str = "/", browser: Str = "tab") -> BrowserTab {
+  tab = write(clues, at: at, browser: browser)
   tab.click("Gather the guests")
   tab
+}
+
+// Lends the book whose summation is open, and gives the link that was copied, from its path on.
+pub fn lend(tab: BrowserTab) -> Text {
+  tab.click("Lend it to a friend")
+  link = tab.copied() else panic("a link was copied")
+  "/" + (link.cut_last('/').1 else panic("the link has a path"))
 }
 
 // Checks the count on the board against the marks that are drawn, and against the right answer.

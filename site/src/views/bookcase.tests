@@ -1,8 +1,8 @@
 import json
 import test_tabs { css, open_blank_tab, open_tab }
 import ../helpers {
-  counts, expect_standing, finish, incurious_dog, late_quotation, open_saved, supply, warnings,
-  write,
+  counts, expect_standing, finish, incurious_dog, late_quotation, lend, open_saved, supply,
+  warnings, write,
 }
 import ../rules/shelf { Shelf }
 
@@ -51,10 +51,7 @@ test "reading an old book leaves the one in progress as it was" {
 
 test "a friend can read a lent book, which doesn't go on their shelf" {
   tab = finish(incurious_dog)
-  tab.click("Lend it to a friend")
-  (_, some(query)) = (tab.copied() else "").cut('?') else panic("no link was copied")
-
-  friend = open_tab("/?{query}", browser: "friend")
+  friend = open_tab(lend(tab), browser: "friend")
   expect_standing(friend, 144)
   friend.click("Send for the Inspector")
   for _ in 0..7 { friend.click("Turn the page") }

@@ -1,7 +1,7 @@
 import json
-import test_tabs { BrowserTab, css, open_tab }
+import test_tabs { BrowserTab, css }
 import ../helpers {
-  counts, expect_standing, finish, incurious_dog, late_quotation, offer, supply, unchristian_prayer,
+  counts, expect_standing, finish, incurious_dog, late_quotation, lend, offer, unchristian_prayer,
   write,
 }
 import ../rules/library { books }
@@ -38,11 +38,7 @@ test "the editor sends a short book back to where it went wrong" {
 
 // Finishes the book in a browser of its own, and reads the letter.
 fn letter(clues: [Text]) -> Text {
-  tab = open_tab("/", browser: clues.join(" "))
-  tab.click("Send for the Inspector")
-  supply(tab, clues)
-  tab.click("Gather the guests")
-  tab.texts(css(".letter p")).join(" ")
+  finish(clues, browser: clues.join(" ")).texts(css(".letter p")).join(" ")
 }
 
 test "a reader who took the smaller number is told that the larger was safer" {
@@ -96,8 +92,7 @@ test "a commission's letter wants its own length, and compares with the best off
 test "a full-length book wins its commission and no trophy, and the button opens the next" {
   tab = finish(unchristian_prayer, at: "/?commission=1")
   expect tab.has_text(css(".letter"), "All 7 chapters") and tab.count(css(".trophies")) == 0
-  tab.click("Lend it to a friend")
-  expect (tab.copied() else "").ends_with("/?commission=1&book=18")
+  expect lend(tab) == "/?commission=1&book=18"
 
   tab.click("Your shelf")
   expect tab.texts(css(".spine.gilt small")) == ["7 ch."]
