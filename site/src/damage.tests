@@ -1,8 +1,10 @@
 // What the page does with saved text that has been damaged from outside.
 import test_tabs { BrowserTab, css, open_tab }
 import ./helpers {
-  counts, expect_standing, incurious_dog, late_quotation, open_saved, supply, titles, warnings,
+  counts, draft_text, entry_text, expect_standing, incurious_dog, incurious_dog_verdict,
+  late_quotation, late_quotation_verdict, open_saved, shelf_text, supply, titles, warnings,
 }
+import ./rules/solutions { Solution }
 
 with test_tabs
 
@@ -22,7 +24,6 @@ const damaged_shelf: Text = `{"verdicts":[`
   + `{"culprit":"coot","method":"otter","motive":"love"}]}`
 
 const damaged_book = `{"clues":["muddy_water","silent_night","goose","missing_tonic"],"page":4}`
-const finished_book = `{"clues":["salt_water","wet_brogues","teal_slips"],"page":3}`
 
 test "a damaged entry on the shelf costs no other book, and later books are added" {
   tab = open_saved(shelf: damaged_shelf)
@@ -56,7 +57,7 @@ test "a book in progress is kept up to its first clue that can't be read" {
 }
 
 test "the shelf's warning is given even if a book is shelved as the page opens" {
-  tab = open_saved(draft: finished_book, shelf: "not a shelf")
+  tab = open_saved(draft: draft_text(late_quotation, 3), shelf: "not a shelf")
   expect warnings(tab) == [whole_shelf]
   expect titles(tab) == ["Late Quotation"]
   expect tab.stored(:local, "shelf.unread") == "not a shelf"
@@ -89,31 +90,27 @@ fn damage(tab: BrowserTab, key: Str, text: Str, arrival: Arrival) {
   if arrival == :before_the_visit { tab.reload() }
 }
 
-const entries: List<Text> = [
-  `{"culprit":"plover","method":"fishing_rod","motive":"fear"}`,
-  `{"culprit":"snipe","method":"ice_key","motive":"fear"}`,
-  `{"culprit":"coot","method":"ice_double","motive":"love"}`,
+const shelved: List<Solution> = [
+  incurious_dog_verdict,
+  Solution { culprit: :snipe, method: :ice_key, motive: :fear },
+  Solution { culprit: :coot, method: :ice_double, motive: :love },
 ]
-
-const short_books_entry = `{"culprit":"teal","method":"diving_suit","motive":"revenge"}`
-
-fn shelf_of(books: [Text]) -> Text { `{"verdicts":[` + books.join(",") + "]}" }
 
 test "whatever befalls an entry, and whenever, the others are kept and the reader is told" {
   set_time_limit(2m)
-  (at, harm, arrival) = (each(0..entries.size), each(Harm.all), each(Arrival.all))
-  text = harmed(`{"verdicts":[`, entries, "]}", at, harm)
-  others = entries[..at] + if harm == :cut_off { entries[..0] } else { entries[at + 1..] }
+  (at, harm, arrival) = (each(0..shelved.size), each(Harm.all), each(Arrival.all))
+  text = harmed(`{"verdicts":[`, shelved.map(entry_text), "]}", at, harm)
+  others = shelved[..at] + if harm == :cut_off { shelved[..0] } else { shelved[at + 1..] }
   warning = if others.is_empty() { whole_shelf } else { part_of_shelf }
 
-  tab = open_saved(draft: `{"clues":["salt_water","wet_brogues"],"page":3}`)
+  tab = open_saved(draft: draft_text(["salt_water", "wet_brogues"], 3))
   damage(tab, "shelf", text, arrival)
   if arrival != :unheard {
     expect titles(tab).size == others.size and warnings(tab) == [warning]
   }
 
   supply(tab, ["teal_slips"])
-  expect tab.stored(:local, "shelf") == shelf_of(others + [short_books_entry])
+  expect tab.stored(:local, "shelf") == shelf_text(others + [late_quotation_verdict])
   expect tab.stored(:local, "shelf.unread") == text
   expect warnings(tab) == [warning]
 }
@@ -133,7 +130,7 @@ test "whatever befalls a clue, and whenever, the earlier ones are kept and the r
   }
 
   tab.click("Chapter One")
-  expect tab.stored(:local, "draft") == `{"clues":[` + clues[..at].join(",") + `],"page":1}`
+  expect tab.stored(:local, "draft") == draft_text(incurious_dog[..at], 1)
   expect tab.stored(:local, "draft.unread") == text
   expect warnings(tab) == [warning]
 }
@@ -157,15 +154,12 @@ test "every tab warns of both, even over a lent book, and they go on from the sa
 }
 
 test "a tab that was open keeps what it had read before the damage" {
-  tab = open_saved(
-    draft: `{"clues":["salt_water","wet_brogues"],"page":3}`,
-    shelf: shelf_of(entries),
-  )
+  tab = open_saved(draft: draft_text(["salt_water", "wet_brogues"], 3), shelf: shelf_text(shelved))
   tab.store(:local, "draft", "nonsense")
   tab.store(:local, "shelf", "nonsense")
   expect warnings(tab) == [whole_shelf, whole_book]
   supply(tab, ["teal_slips"])
-  expect tab.stored(:local, "shelf") == shelf_of(entries + [short_books_entry])
+  expect tab.stored(:local, "shelf") == shelf_text(shelved + [late_quotation_verdict])
 }
 
 test "while the storage is full, the reader goes on, and damaged text waits to be put aside" {

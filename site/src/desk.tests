@@ -1,7 +1,10 @@
 import json
-import test_tabs { BrowserTab, css, open_blank_tab }
-import ./helpers { counts, expect_standing, finish, late_quotation, offer, write }
+import test_tabs { BrowserTab, css }
+import ./helpers {
+  counts, draft_text, expect_standing, finish, late_quotation, offer, open_saved, shelf_text, write,
+}
 import ./rules/shelf { Shelf }
+import ./rules/solutions { Solution }
 
 with test_tabs
 
@@ -13,10 +16,9 @@ test "whichever saves fail, a finished book is on the saved shelf after the next
 
   // If all goes well, these presses close the case, gather the guests and begin another book.
   mishaps = [each(Mishap.all), each(Mishap.all), each(Mishap.all), Mishap.nothing]
-  tab = open_blank_tab()
-  tab.store(:local, "draft", `{"clues":["muddy_water","plover_slips"],"page":3}`)
-  tab.store(:local, "shelf", `{"verdicts":[{"culprit":"coot","method":"otter","motive":"love"}]}`)
-  tab.visit("/")
+  tab = open_saved(draft: draft_text(["muddy_water", "plover_slips"], 3), shelf: shelf_text([
+    Solution { culprit: :coot, method: :otter, motive: :love },
+  ]))
 
   // The finished books that this visit has shown, and those that there has been room to save.
   var shown = Set<Text>(), kept = Set.of(saved_books(tab))
@@ -65,7 +67,7 @@ fn saved_books(tab: BrowserTab) -> List<Text> {
 // A tab that's frozen, or in the back/forward cache, doesn't hear of another tab's saves.
 test "a tab that has been asleep doesn't throw away the book that was written meanwhile" {
   tab = finish(late_quotation)
-  newer = `{"clues":["icy_water","empty_corridor","no_grudges"],"page":3}`
+  newer = draft_text(["icy_water", "empty_corridor", "no_grudges"], 3)
   tab.store(:local, "draft", newer, is_heard: false)
   tab.click("Write another")
   expect tab.stored(:local, "draft") == newer
@@ -78,7 +80,7 @@ test "a tab that has been asleep doesn't add its clue to another book" {
   expect tab.texts(css("[data-clue=no_grudges] .left")) == ["6 left"]
 
   // The Canon is questioned in this book too, where the same answer would leave 15.
-  newer = `{"clues":["icy_water","empty_corridor"],"page":3}`
+  newer = draft_text(["icy_water", "empty_corridor"], 3)
   tab.store(:local, "draft", newer, is_heard: false)
   tab.click(offer("no_grudges"))
   expect tab.stored(:local, "draft") == newer

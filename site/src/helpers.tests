@@ -1,5 +1,6 @@
 // The books and the steps that the page's tests share.
 import test_tabs { BrowserTab, css, open_blank_tab, open_tab }
+import ./rules/solutions { Solution }
 
 // Each book is named by its title, as it is in test/support/books.mjs.
 
@@ -22,6 +23,14 @@ pub const unchristian_prayer: List<Text> = [
   "icy_water", "empty_corridor", "steady_pulses", "silent_dog", "empty_grounds", "no_romance",
   "dark_prayer",
 ]
+
+pub const late_quotation_verdict = Solution {
+  culprit: :teal,
+  method: :diving_suit,
+  motive: :revenge,
+}
+
+pub const incurious_dog_verdict = Solution { culprit: :plover, method: :fishing_rod, motive: :fear }
 
 pub fn offer(clue: Str) -> Text { css("[data-clue={clue}]") }
 
@@ -85,6 +94,27 @@ pub fn says_unsaved(tab: BrowserTab) -> Bool {
 
 pub fn is_standing(tab: BrowserTab, solution: Str) -> Bool {
   tab.count(css(".mark.standing[data-solution='{solution}']")) == 1
+}
+
+// A book in progress and a shelf, as they're saved. These spell out the text for themselves, so a
+// test that compares with one holds the page to the format.
+
+pub fn draft_text(clues: [Text], page: Int) -> Text {
+  `{"clues":[` + clues.map(clue => "\"{clue}\"").join(",") + `],"page":` + "{page}" + `}`
+}
+
+pub fn shelf_text(verdicts: [Solution]) -> Text {
+  `{"verdicts":[` + verdicts.map(entry_text).join(",") + "]}"
+}
+
+pub fn entry_text(verdict: Solution) -> Text {
+  (culprit, method, motive) = (verdict.culprit.name, verdict.method.name, verdict.motive.name)
+  `{"culprit":"` + culprit + `","method":"` + method + `","motive":"` + motive + `"}`
+}
+
+// Where a commission saves its "draft" or its "shelf". The original is 0.
+pub fn key_of(number: Int, name: Str) -> Text {
+  if number == 0 { name } else { "commission-{number}/{name}" }
 }
 
 // Opens the page in a browser that has saved these texts.

@@ -2,8 +2,8 @@
 import json
 import test_tabs { BrowserTab, css, open_tab, wait }
 import ./helpers {
-  counts, empty_bottle, incurious_dog, is_standing, late_quotation, offer, says_unsaved, supply,
-  switch_to, titles, write,
+  counts, draft_text, empty_bottle, incurious_dog, incurious_dog_verdict, is_standing,
+  late_quotation, offer, says_unsaved, shelf_text, supply, switch_to, titles, write,
 }
 
 with test_tabs
@@ -83,7 +83,7 @@ test "turning a page of a lent book saves what couldn't be saved" {
 
 test "a book that another tab couldn't shelve is shelved at a press, even one that rubs it out" {
   tab = open_tab("/")
-  tab.store(:local, "draft", `{"clues":["salt_water","wet_brogues","teal_slips"],"page":4}`)
+  tab.store(:local, "draft", draft_text(late_quotation, 4))
   expect tab.stored_keys(:local) == ["draft"]
   tab.click(each("Prologue", "Write another"))
   tab.reload()
@@ -130,8 +130,8 @@ test "whichever earlier shelf a stalled tab saves, no finished book is lost" {
 
   finished = titles(tab)
   expect finished.size == 3
-  stalled.add(Solution { culprit: :plover, method: :fishing_rod, motive: :fear })
-  tab.store(:local, key, json.encode(stalled), is_heard: is_heard)
+  stalled.add(incurious_dog_verdict)
+  tab.store(:local, key, shelf_text(stalled.verdicts), is_heard: is_heard)
   expect finished.all(title => titles(tab).has(title))
   tab.close()
 

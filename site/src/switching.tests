@@ -1,7 +1,8 @@
 // Each commission keeps its own book, whatever happens to the others.
 import test_tabs { BrowserTab, css, open_blank_tab, open_tab }
 import ./helpers {
-  counts, expect_standing, late_quotation, offer, supply, switch_to, warnings, write,
+  counts, draft_text, entry_text, expect_standing, late_quotation, late_quotation_verdict, offer,
+  shelf_text, supply, switch_to, warnings, write,
 }
 
 with test_tabs
@@ -21,7 +22,7 @@ fn three_books() -> BrowserTab {
   tab.click("Undo")
   expect counts(tab) == ["100", "40", "20", "12"]
 
-  tab.store(:local, "commission-7/draft", `{"clues":["dry_boots"],"page":1}`, is_heard: false)
+  tab.store(:local, "commission-7/draft", draft_text(["dry_boots"], 1), is_heard: false)
   tab.click("Chapter Four")
   tab.click(offer("silent_dog"))
   tab.reload()
@@ -57,10 +58,10 @@ test "damage to one commission's book costs no other, and the warning names it" 
 }
 
 test "damage to one commission's shelf costs no other book, and moves none to another commission" {
-  entry = `{"culprit":"teal","method":"diving_suit","motive":"revenge"}`
+  entry = entry_text(late_quotation_verdict)
   tab = open_blank_tab()
   tab.store(:local, "commission-3/shelf", `{"verdicts":[{"culprit":"goose"},` + entry + "]}")
-  tab.store(:local, "commission-6/shelf", `{"verdicts":[` + entry + "]}")
+  tab.store(:local, "commission-6/shelf", shelf_text([late_quotation_verdict]))
   tab.visit("/")
   expect warnings(tab) == [
     "Commission 3: Nothing to Fear. Part of your saved shelf couldn’t be read. The rest has been kept.",
@@ -124,11 +125,7 @@ test "a book that couldn't be saved outlasts a look at another commission" {
 
 test "a finished book that a crash kept off the shelf is shelved, whichever commission is opened" {
   tab = open_blank_tab()
-  tab.store(
-    :local,
-    "commission-6/draft",
-    `{"clues":["salt_water","wet_brogues","teal_slips"],"page":3}`,
-  )
+  tab.store(:local, "commission-6/draft", draft_text(late_quotation, 3))
   tab.visit("/")
   tab.click("Your shelf")
   expect tab.attribute(css(".spine"), "href") == "?commission=6&book=80"
@@ -144,7 +141,7 @@ test "a refused save is made good by the next that works, even in another commis
   is_overtaken = each(false, true)
   tab.set_storage_full(false)
   if is_overtaken {
-    tab.store(:local, "commission-3/draft", `{"clues":["icy_water"],"page":1}`, is_heard: false)
+    tab.store(:local, "commission-3/draft", draft_text(["icy_water"], 1), is_heard: false)
   }
 
   tab.click("Send for the Inspector")

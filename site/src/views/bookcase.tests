@@ -1,10 +1,8 @@
-import json
 import test_tabs { css, open_blank_tab, open_tab }
 import ../helpers {
-  counts, expect_standing, finish, incurious_dog, late_quotation, lend, open_saved, supply,
-  warnings, write,
+  counts, expect_standing, finish, incurious_dog, key_of, late_quotation, lend, open_saved,
+  shelf_text, supply, warnings, write,
 }
-import ../rules/shelf { Shelf }
 
 with test_tabs
 
@@ -122,8 +120,7 @@ test "what was saved before there were commissions opens in the original, and no
 test "a shelf of all 904 books has each in its own group" {
   tab = open_blank_tab()
   for commission in Commission.all {
-    key = if commission == :original { "shelf" } else { "commission-{Int(commission)}/shelf" }
-    tab.store(:local, key, json.encode(Shelf { verdicts: commission.solutions() }))
+    tab.store(:local, key_of(Int(commission), "shelf"), shelf_text(commission.solutions()))
   }
 
   tab.visit("/")

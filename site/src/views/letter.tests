@@ -1,11 +1,9 @@
-import json
 import test_tabs { BrowserTab, css }
 import ../helpers {
-  counts, expect_standing, finish, incurious_dog, late_quotation, lend, offer, unchristian_prayer,
-  write,
+  counts, expect_standing, finish, incurious_dog, key_of, late_quotation, lend, offer, shelf_text,
+  unchristian_prayer, write,
 }
 import ../rules/library { books }
-import ../rules/shelf { Shelf }
 
 with test_tabs
 
@@ -109,7 +107,7 @@ fn win(tab: BrowserTab, numbers: [Int]) {
   for number in numbers {
     book = books.first_where(it => Int(it.commission) == number and it.goes_the_distance())
       else panic("every commission can be won")
-    tab.store(:local, "commission-{number}/shelf", json.encode(Shelf { verdicts: [book.verdict] }))
+    tab.store(:local, key_of(number, "shelf"), shelf_text([book.verdict]))
   }
 }
 

@@ -1,5 +1,5 @@
 import test_tabs { BrowserTab, css, open_tab }
-import ../helpers { offer, write }
+import ../helpers { draft_text, late_quotation, offer, write }
 
 with test_tabs
 
@@ -16,9 +16,9 @@ test "the board doesn't preview an offer that the pointer left while another tab
 }
 
 // What the reader can point at or focus to change the board, on the page that has it.
-table Lure | draft: Str                                        | target: Str {
-  card     | `{"clues":["salt_water","wet_brogues"],"page":3}` | ".offer:last-child"
-  step     | `{"clues":["salt_water","wet_brogues","teal_slips"],"page":4}` | ".argument li:first-child"
+table Lure | chapters: u8 | target: Str {
+  card     | 2            | ".offer:last-child"
+  step     | 3            | ".argument li:first-child"
 }
 
 type Hand = pointer | keyboard
@@ -26,8 +26,10 @@ type Detour = turns_back | rewrites | writes_another
 
 test "wherever another tab goes and comes back from, the board is as a new tab would draw it" {
   (lure, hand, detour) = (each(Lure.all), each(Hand.all), each(Detour.all))
+  clues = late_quotation[..lure.chapters]
+  draft = draft_text(clues, clues.size + 1)
   tab = open_tab("/")
-  tab.store(:local, "draft", lure.draft)
+  tab.store(:local, "draft", draft)
   at_rest = board(tab)
   match hand {
     :pointer => tab.hover(css(lure.target))
@@ -37,14 +39,14 @@ test "wherever another tab goes and comes back from, the board is as a new tab w
   expect board(tab) != at_rest
 
   tab.store(:local, "draft", match detour {
-    :turns_back => lure.draft.cut_text(`"page"`).0 + `"page":1}`
-    :rewrites => `{"clues":["salt_water"],"page":2}`
-    :writes_another => `{"clues":["icy_water","empty_corridor"],"page":3}`
+    :turns_back => draft_text(clues, 1)
+    :rewrites => draft_text(["salt_water"], 2)
+    :writes_another => draft_text(["icy_water", "empty_corridor"], 3)
   })
 
   tab.hover(css("h1"))
   expect board(tab) == board(open_tab("/"))
-  tab.store(:local, "draft", lure.draft)
+  tab.store(:local, "draft", draft)
   expect board(tab) == at_rest
 }
 

@@ -1,7 +1,7 @@
 import test_tabs { BrowserTab, css, open_blank_tab, open_tab, wait }
 import ../helpers {
-  counts, expect_standing, finish, incurious_dog, is_standing, late_quotation, offer, open_saved,
-  write,
+  counts, draft_text, expect_standing, finish, incurious_dog, is_standing, late_quotation, offer,
+  open_saved, write,
 }
 
 with test_tabs
@@ -57,10 +57,10 @@ test "after two rewrites, Undo takes back only the second" {
 
 test "Undo leaves alone a book that another tab has changed, unheard, and shows it" {
   (newer, shown) = each(
-    (`{"clues":["icy_water"],"page":1}`, 48),
-    (`{"clues":["muddy_water","creaking_hinge"],"page":2}`, 20),
-    (`{"clues":["muddy_water","silent_night"],"page":2}`, 24),
-    (`{"clues":[],"page":1}`, 144),
+    (draft_text(["icy_water"], 1), 48),
+    (draft_text(["muddy_water", "creaking_hinge"], 2), 20),
+    (draft_text(["muddy_water", "silent_night"], 2), 24),
+    (draft_text([], 1), 144),
   )
   tab = write(incurious_dog[..3])
   tab.click("Chapter Two")
@@ -97,15 +97,15 @@ test "another tab's turning of pages keeps the offer, and its clue ends it for g
 
 test "Undo opens the page that this reader was on, wherever another tab had turned to" {
   tab = write(late_quotation[..2])
-  tab.store(:local, "draft", `{"clues":["salt_water","wet_brogues"],"page":0}`, is_heard: false)
+  tab.store(:local, "draft", draft_text(["salt_water", "wet_brogues"], 0), is_heard: false)
   tab.click("Rewrite from here")
   tab.click("Undo")
-  expect tab.stored(:local, "draft") == `{"clues":["salt_water","wet_brogues"],"page":2}`
+  expect tab.stored(:local, "draft") == draft_text(["salt_water", "wet_brogues"], 2)
 }
 
 test "a rewrite that found another book, and did nothing, offers no Undo" {
   tab = write(late_quotation[..2])
-  tab.store(:local, "draft", `{"clues":["salt_water"],"page":2}`, is_heard: false)
+  tab.store(:local, "draft", draft_text(["salt_water"], 2), is_heard: false)
   tab.click("Rewrite from here")
   expect counts(tab) == ["144", "48"] and not tab.is_visible("Undo")
 }
@@ -138,7 +138,7 @@ test "a salvaged book can be rewritten and brought back, even while the storage 
 
 // The first press puts an offer under the pointer, and taking that would end the Undo.
 test "a stray double click can be undone too" {
-  tab = open_saved(draft: `{"clues":["muddy_water","silent_night","wet_galoshes"],"page":2}`)
+  tab = open_saved(draft: draft_text(["muddy_water", "silent_night", "wet_galoshes"], 2))
   tab.resize(1280, 800)
   tab.double_click("Rewrite from here")
   tab.click("Undo")
@@ -157,7 +157,7 @@ test "on a small phone, Undo is on the screen after the press, and large enough 
   tab = open_blank_tab()
   tab.add_touch_screen()
   tab.resize(340, 600)
-  tab.store(:local, "draft", `{"clues":["salt_water","wet_brogues"],"page":1}`)
+  tab.store(:local, "draft", draft_text(["salt_water", "wet_brogues"], 1))
   tab.visit("/")
   tab.tap("Rewrite from here")
   wait(1s)
