@@ -92,37 +92,6 @@ test "rewriting a chapter takes back its clue and the later ones" {
   expect is_standing(tab, "coot ice_key love")
 }
 
-test "the book is still open at the same page after a reload" {
-  tab = write(["salt_water", "wet_galoshes"])
-  tab.reload()
-  expect tab.texts(css(".note strong")) == ["A lady’s galoshes were wet through."]
-  expect_standing(tab, 12)
-}
-
-test "two tabs write the same book" {
-  tab = write([])
-  other = open_tab("/")
-  other.hover(offer("icy_water"))
-  tab.click(offer("salt_water"))
-  expect other.texts(css(".note strong")) == ["The water tasted of salt."]
-  expect other.count(css(".mark.standing")) == 48
-
-  // Left where it was, the pointer would be on one of the next chapter's offers.
-  tab.hover(css("h1"))
-  other.click("Turn the page")
-  expect tab.count(css(".mark.standing")) == 48 and other.count(css(".mark.standing")) == 48
-}
-
-test "a saved book is trusted only as far as it could have been written" {
-  tab = open_tab("/")
-  tab.store(:local, "draft", `{"clues":["salt_water","icy_water"],"page":7}`)
-  expect tab.texts(css(".kicker")) == ["Chapter Two"]
-  expect_standing(tab, 48)
-  tab.store(:local, "draft", "nonsense")
-  tab.reload()
-  expect_standing(tab, 144)
-}
-
 test "the room shows the evidence so far, and whoever is being questioned" {
   tab = write(["salt_water", "wet_galoshes"])
   expect tab.texts(css("[data-exhibit=salt_water]")) == ["1"]

@@ -1,8 +1,9 @@
 // What the page does with saved text that has been damaged from outside.
-import test_tabs { BrowserTab, css, open_tab }
+import test_tabs { BrowserTab, css, open_blank_tab, open_tab }
 import ./helpers {
-  counts, draft_text, entry_text, expect_standing, incurious_dog, incurious_dog_verdict,
-  late_quotation, late_quotation_verdict, open_saved, shelf_text, supply, titles, warnings,
+  choose_without_room, counts, draft_text, entry_text, expect_standing, incurious_dog,
+  incurious_dog_verdict, late_quotation, late_quotation_verdict, open_saved, shelf_text, supply,
+  switch_to, three_books, titles, warnings, write,
 }
 import ./rules/solutions { Solution }
 
@@ -187,4 +188,61 @@ test "a book with no readable clue can be turned back to its prologue" {
   expect tab.texts(css(".kicker")) == ["Chapter One"]
   tab.click("Prologue")
   expect tab.texts(css(".kicker")) == ["Prologue"]
+}
+
+test "a saved book is trusted only as far as it could have been written" {
+  tab = open_tab("/")
+  tab.store(:local, "draft", `{"clues":["salt_water","icy_water"],"page":7}`)
+  expect tab.texts(css(".kicker")) == ["Chapter Two"]
+  expect_standing(tab, 48)
+  tab.store(:local, "draft", "nonsense")
+  tab.reload()
+  expect_standing(tab, 144)
+}
+
+test "unsaved clues outlast damage to the saved book, and a storage that's emptied to make room" {
+  tab = write(incurious_dog[..2])
+  tab.click("Turn the page")
+  choose_without_room(tab, "wet_galoshes")
+  tab.store(
+    :local,
+    "draft",
+    each(none, some("nonsense"), some(`{"clues":["muddy_water","goose"]}`)),
+  )
+  if each(false, true) { open_tab("/").click("Chapter One") }
+  tab.click("Turn the page")
+  tab.reload()
+  expect counts(tab) == ["144", "48", "24", "12"]
+}
+
+test "damage to one commission's book costs no other, and the warning names it" {
+  tab = three_books()
+  saved = tab.stored(:local, "commission-1/draft") else panic("the book was saved")
+  damaged = saved.replace("empty_corridor", "goose")
+  tab.store(:local, "commission-1/draft", damaged)
+  tab.reload()
+  for (number, standing) in [(0, 24), (7, 40), (1, 40)] {
+    switch_to(tab, number)
+    expect_standing(tab, standing)
+    expect warnings(tab) == [
+      "Commission 1: A Clear Conscience. Part of your book in progress couldn’t be read. It’s kept up to that point.",
+    ]
+  }
+
+  tab.click("Prologue")
+  expect tab.stored(:local, "commission-1/draft.unread") == damaged
+}
+
+test "damage to one commission's shelf costs no other book, and moves none to another commission" {
+  entry = entry_text(late_quotation_verdict)
+  tab = open_blank_tab()
+  tab.store(:local, "commission-3/shelf", `{"verdicts":[{"culprit":"goose"},` + entry + "]}")
+  tab.store(:local, "commission-6/shelf", shelf_text([late_quotation_verdict]))
+  tab.visit("/")
+  expect warnings(tab) == [
+    "Commission 3: Nothing to Fear. Part of your saved shelf couldn’t be read. The rest has been kept.",
+  ]
+  tab.click("Your shelf")
+  expect tab.count(css(".spine")) == 2
+  expect tab.count(css("[href='?commission=3&book=60'], [href='?commission=6&book=80']")) == 2
 }

@@ -49,6 +49,12 @@ pub fn supply(tab: BrowserTab, clues: [Text]) {
   }
 }
 
+pub fn choose_without_room(tab: BrowserTab, clue: Str) {
+  tab.set_storage_full(true)
+  tab.click(offer(clue))
+  tab.set_storage_full(false)
+}
+
 // Writes a whole book, and turns to its summation.
 pub fn finish(clues: [Text], at: Str = "/", browser: Str = "tab") -> BrowserTab {
   tab = write(clues, at: at, browser: browser)
@@ -75,6 +81,28 @@ pub fn switch_to(tab: BrowserTab, number: Int) {
   tab.click(css("li:nth-child({number + 1}) .cover"))
 }
 
+// Leaves books in progress in the original, the first commission and the seventh.
+pub fn three_books() -> BrowserTab {
+  tab = write(["muddy_water", "silent_night"])
+  switch_to(tab, 1)
+  tab.click("Send for the Inspector")
+  supply(tab, ["icy_water", "empty_corridor", "steady_pulses"])
+  tab.click("Chapter Two")
+  tab.click("Rewrite from here")
+
+  switch_to(tab, 0)
+  expect counts(tab) == ["144", "48", "24"] and not tab.is_visible("Undo")
+  switch_to(tab, 1)
+  tab.click("Undo")
+  expect counts(tab) == ["100", "40", "20", "12"]
+
+  tab.store(:local, "commission-7/draft", draft_text(["dry_boots"], 1), is_heard: false)
+  tab.click("Chapter Four")
+  tab.click(offer("silent_dog"))
+  tab.reload()
+  tab
+}
+
 // The numbers on the chapters' tabs.
 pub fn counts(tab: BrowserTab) -> List<Text> { tab.texts(css("nav b")) }
 
@@ -84,6 +112,17 @@ pub fn titles(tab: BrowserTab) -> List<Text> {
   found = tab.texts(css(".spine .title"))
   tab.click("Close")
   found
+}
+
+// The guests who have been unmasked, as the shelf shows them.
+pub fn unmasked(tab: BrowserTab) -> List<Text> {
+  tab.click("Your shelf")
+  won = List.filled_by(tab.count(css("dialog .won")), at => {
+    tab.name_of(css("dialog .trophies svg:nth-child({at + 1} of .won)"))
+  })
+
+  tab.click("Close")
+  won
 }
 
 pub fn warnings(tab: BrowserTab) -> List<Text> { tab.texts(css(".notice[role=alert]")) }

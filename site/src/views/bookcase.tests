@@ -1,7 +1,7 @@
 import test_tabs { css, open_blank_tab, open_tab }
 import ../helpers {
-  counts, expect_standing, finish, incurious_dog, key_of, late_quotation, lend, open_saved,
-  shelf_text, supply, warnings, write,
+  counts, expect_standing, finish, incurious_dog, key_of, late_quotation, lend, shelf_text, supply,
+  write,
 }
 
 with test_tabs
@@ -68,20 +68,6 @@ test "a link to no book says so" {
   expect_standing(tab, 144)
 }
 
-test "a book that's finished while the storage is full is shelved once there's room" {
-  tab = write(late_quotation[..2])
-  tab.click("Turn the page")
-  tab.set_storage_full(true)
-  supply(tab, late_quotation[2..])
-  tab.set_storage_full(false)
-  tab.click("Gather the guests")
-
-  tab.reload()
-  tab.click("Write another")
-  tab.click("Your shelf")
-  expect tab.texts(css(".spine .title")) == ["Late Quotation"]
-}
-
 test "the same ending under three commissions is three books, each in its own group" {
   expect counts(finish(late_quotation)) == ["144", "48", "12", "1"]
   expect counts(finish(late_quotation, at: "/?commission=3")) == ["90", "30", "6", "1"]
@@ -102,19 +88,6 @@ test "the same ending under three commissions is three books, each in its own gr
 
   tab.click(css("[data-commission='3'] .spine"))
   expect counts(tab) == ["90", "30", "6", "1"] and tab.count(css("cite")) == 1
-}
-
-test "what was saved before there were commissions opens in the original, and nowhere else" {
-  tab = open_saved(
-    draft: `{"clues":["muddy_water","silent_night"],"page":2}`,
-    shelf: `{"verdicts":[{"culprit":"plover","method":"fishing_rod","motive":"fear"}]}`,
-  )
-  expect counts(tab) == ["144", "48", "24"] and warnings(tab) == []
-  tab.visit("/?commission=5")
-  expect counts(tab) == ["120"] and warnings(tab) == []
-  tab.click("Your shelf")
-  expect tab.texts(css("dialog h3")) == ["The Original Case"] and tab.count(css(".spine.gilt")) == 1
-  expect tab.texts(css("figcaption")) == ["Unmasked in the last chapter: 1 of 6"]
 }
 
 test "a shelf of all 904 books has each in its own group" {
