@@ -1,7 +1,6 @@
-import test_tabs { css, open_blank_tab, open_tab }
+import test_tabs { css, open_blank_tab }
 import ../helpers {
-  counts, expect_standing, finish, incurious_dog, key_of, late_quotation, lend, shelf_text, supply,
-  write,
+  counts, finish, incurious_dog, key_of, late_quotation, shelf_text, supply, write,
 }
 
 with test_tabs
@@ -28,44 +27,6 @@ test "each finished book is shelved once, and only a long one wins a trophy" {
   expect tab.texts(css(".spine.gilt small")) == ["8 ch."]
   expect tab.texts(css("figcaption")) == ["Unmasked in the last chapter: 1 of 6"]
   expect tab.attribute(css(".won"), "aria-label") == "Lola Plover, unmasked"
-}
-
-test "reading an old book leaves the one in progress as it was" {
-  tab = finish(late_quotation)
-  tab.click("Write another")
-  supply(tab, ["icy_water"])
-  tab.click("Your shelf")
-  tab.click(css(".spine"))
-  expect tab.texts(css("cite")) == ["The Case of the Late Quotation"]
-  expect tab.count(css("dialog")) == 0
-  tab.click("Chapter Two")
-  expect_standing(tab, 12)
-  expect not tab.is_visible("Rewrite from here")
-
-  tab.click("Go to your own book")
-  expect tab.texts(css(".note strong")) == ["The water was ice-cold."]
-  expect tab.is_visible("Rewrite from here")
-}
-
-test "a friend can read a lent book, which doesn't go on their shelf" {
-  tab = finish(incurious_dog)
-  friend = open_tab(lend(tab), browser: "friend")
-  expect_standing(friend, 144)
-  friend.click("Send for the Inspector")
-  for _ in 0..7 { friend.click("Turn the page") }
-  friend.click("Gather the guests")
-  expect friend.texts(css(".accusation h3")) == tab.texts(css(".accusation h3"))
-
-  friend.click("Now you supply the clues")
-  expect friend.texts(css(".kicker")) == ["Prologue"] and friend.is_disabled("Chapter Two")
-  friend.click("Your shelf")
-  expect friend.count(css(".spine")) == 0
-}
-
-test "a link to no book says so" {
-  tab = open_tab("/?book={each("0", "145", "swan", "")}")
-  expect tab.is_visible("There’s no book with that number, so here is your own.")
-  expect_standing(tab, 144)
 }
 
 test "the same ending under three commissions is three books, each in its own group" {

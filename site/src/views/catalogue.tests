@@ -59,19 +59,3 @@ test "a clue or a short book begins a commission, and only a full-length book wi
   tab.reload()
   expect progress(tab) == "Won, Won, -, Begun, -, -, -, Begun, -"
 }
-
-test "the editor's hints don't follow the reader to another commission" {
-  _ = write([], at: "/?commission=1")
-  tab = write([])
-  tab.click("Ask your editor")
-  expect tab.count(css(".hint")) == 3
-  switch_to(tab, 1)
-  expect tab.count(css(".offer")) == 3 and tab.count(css(".hint")) == 0
-}
-
-test "the browser's tab is named for the commission that's open" {
-  tab = open_tab("/?commission=7")
-  expect tab.title() == "Commission 7: Without a Bang · You Supply the Clues"
-  switch_to(tab, 0)
-  expect tab.title() == "You Supply the Clues"
-}

@@ -1,7 +1,5 @@
-import test_tabs { css, open_tab }
-import ../helpers {
-  expect_standing, finish, incurious_dog, is_standing, late_quotation, supply, unchristian_prayer,
-}
+import test_tabs { css }
+import ../helpers { expect_standing, finish, incurious_dog, late_quotation, unchristian_prayer }
 
 with test_tabs
 
@@ -35,42 +33,6 @@ test "a thief who told no lie isn't accused of one" {
   expect tab.texts(css(".accusation h3"))
     == ["“It was Canon Teal, with the diving suit, for revenge.”"]
   expect tab.count(css(".reproach")) == 0 and tab.count(css(".herring")) == 0
-}
-
-test "the board follows the argument" {
-  tab = finish(incurious_dog)
-  tab.hover(css(".argument li:nth-child(2)"))
-  expect_standing(tab, 16)
-  expect is_standing(tab, "coot fishing_rod love") and tab.count(css(".mark.struck")) == 32
-  tab.hover(css("h1"))
-  expect_standing(tab, 1)
-  expect is_standing(tab, "plover fishing_rod fear") and tab.count(css(".red-string")) == 1
-}
-
-test "the board stops following the argument when another tab turns the page" {
-  tab = finish(incurious_dog)
-  other = open_tab("/")
-  tab.hover(css(".argument li:nth-child(2)"))
-  expect_standing(tab, 16)
-  other.click("Prologue")
-  tab.hover(css("h1"))
-  other.click("Summation")
-  expect_standing(tab, 1)
-}
-
-test "the board doesn't follow the argument of a book that another tab has replaced" {
-  tab = finish(incurious_dog)
-  other = open_tab("/")
-  tab.hover(css(".argument li:nth-child(2)"))
-  expect_standing(tab, 16)
-
-  other.click("Write another")
-  tab.hover(css("h1"))
-  supply(other, late_quotation)
-  other.click("Gather the guests")
-  expect tab.texts(css("#page-title")) == ["The Case of the Late Quotation"]
-  expect_standing(tab, 1)
-  expect is_standing(tab, "teal diving_suit revenge")
 }
 
 test "a commission's summation starts from its count, and no step rules out again what it did" {

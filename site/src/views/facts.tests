@@ -3,6 +3,20 @@ import test_tabs { css, open_tab }
 
 with test_tabs
 
+test "the facts give the traits that the clues depend on" {
+  tab = open_tab("/")
+  tab.click("The facts")
+  expect tab.texts(css("[data-entry=bittern] .badge")) == ["lady", "wears glasses", "smokes"]
+  expect tab.texts(css("[data-entry=snipe] .badge")) == ["gentleman", "family", "smokes"]
+  tab.click("The methods")
+  expect tab.texts(css("[data-entry=fishing_rod] .badge"))
+    == ["out of doors", "after the locking", "creaks a hinge", "needs sardines"]
+  expect tab.texts(css("[data-entry=ice_double] .badge"))
+    == ["indoors", "before the locking", "sets foot in the room"]
+  tab.press("escape")
+  expect tab.count(css("dialog")) == 0 and tab.is_focused("The facts")
+}
+
 table guest_badges(guest: Guest) -> Str {
   :heron   => "lady, family"
   :coot    => "gentleman, wears glasses"

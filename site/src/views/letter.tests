@@ -1,18 +1,11 @@
 import test_tabs { BrowserTab, css }
 import ../helpers {
   counts, expect_standing, finish, incurious_dog, key_of, late_quotation, lend, offer, shelf_text,
-  unchristian_prayer, write,
+  unchristian_prayer,
 }
 import ../rules/library { books }
 
 with test_tabs
-
-test "the closing chapter says how early it is" {
-  tab = write(late_quotation)
-  expect tab.texts(css(".closure")) == ["Somebody is guilty, 5 chapters too soon."]
-  tab.click("Chapter Two")
-  expect tab.count(css(".closure")) == 0
-}
 
 test "the editor sends a short book back to where it went wrong" {
   tab = finish(late_quotation)

@@ -1,7 +1,7 @@
 import test_tabs { BrowserTab, css, open_blank_tab, open_tab, wait }
 import ../helpers {
   counts, draft_text, expect_standing, finish, incurious_dog, is_standing, late_quotation, offer,
-  open_saved, write,
+  open_saved, supply, switch_to, write,
 }
 
 with test_tabs
@@ -125,6 +125,22 @@ test "a lent book has no Undo, and the reader's own still has it afterwards" {
   tab.click("Go to your own book")
   tab.click("Undo")
   expect counts(tab) == ["144", "48", "12", "1"]
+}
+
+test "each commission has its own Undo, which another's clue doesn't end" {
+  tab = write(["salt_water"])
+  tab.click("Rewrite from here")
+  switch_to(tab, 3)
+  tab.click("Send for the Inspector")
+  expect not tab.is_visible("Undo")
+  supply(tab, ["icy_water"])
+  tab.click("Rewrite from here")
+
+  for (number, fact) in [(0, "The water tasted of salt."), (3, "The water was ice-cold.")] {
+    switch_to(tab, number)
+    tab.click("Undo")
+    expect tab.texts(css(".note strong")) == [fact]
+  }
 }
 
 test "a salvaged book can be rewritten and brought back, even while the storage is full" {
