@@ -1,9 +1,9 @@
 // What the page does with saved text that has been damaged from outside.
 import test_tabs { BrowserTab, css, open_blank_tab, open_tab }
 import ./helpers {
-  choose_without_room, counts, draft_text, entry_text, expect_standing, incurious_dog,
-  incurious_dog_verdict, late_quotation, late_quotation_verdict, open_saved, shelf_text, supply,
-  switch_to, three_books, titles, warnings, write,
+  all_saved, choose_without_room, counts, draft_text, entry_text, expect_standing, incurious_dog,
+  incurious_dog_verdict, key_of, late_quotation, late_quotation_verdict, open_saved, open_with,
+  shelf_text, supply, switch_to, three_books, titles, warnings, write,
 }
 import ./rules/solutions { Solution }
 
@@ -245,4 +245,52 @@ test "damage to one commission's shelf costs no other book, and moves none to an
   tab.click("Your shelf")
   expect tab.count(css(".spine")) == 2
   expect tab.count(css("[href='?commission=3&book=60'], [href='?commission=6&book=80']")) == 2
+}
+
+test "a receipt mends a shelf that can't be read, with no press" {
+  tab = open_with([("shelf", "nonsense"), ("shelf/96", "finished")])
+  expect warnings(tab) == [whole_shelf]
+  expect tab.stored(:local, "shelf.unread") == "nonsense"
+  expect tab.stored(:local, "shelf") == shelf_text([late_quotation_verdict])
+  expect titles(tab) == ["Late Quotation"]
+  tab.reload()
+  expect titles(tab) == ["Late Quotation"] and warnings(tab) == []
+}
+
+test "a second damaged text is put aside next to the first" {
+  tab = open_with([("commission-8/draft", "first")], at: "/?commission=8")
+  expect warnings(tab) == ["Commission 8: No Love Lost. Your book in progress couldn’t be read."]
+  tab.click("Send for the Inspector")
+  tab.store(:local, "commission-8/draft", "second")
+  tab.reload()
+  tab.click("Send for the Inspector")
+  expect tab.stored(:local, "commission-8/draft.unread") == "first"
+  expect tab.stored(:local, "commission-8/draft.unread.2") == "second"
+  tab.reload()
+  expect warnings(tab) == []
+}
+
+test "with all eighteen keys damaged, the warnings are in order, and the address's notice is last" {
+  names: List<Text> = [
+    "The Original Case",
+    "Commission 1: A Clear Conscience",
+    "Commission 2: No Hard Feelings",
+    "Commission 3: Nothing to Fear",
+    "Commission 4: A Tight Fit",
+    "Commission 5: The Silent Bugle",
+    "Commission 6: The One That Got Away",
+    "Commission 7: Without a Bang",
+    "Commission 8: No Love Lost",
+  ]
+  var saved = List<(Text, Text)>(), expected = List<Text>()
+  for number, name in names {
+    saved.push((key_of(number, "shelf"), "nonsense"))
+    saved.push((key_of(number, "draft"), "nonsense"))
+    expected.push("{name}. Your saved shelf couldn’t be read.")
+    expected.push("{name}. Your book in progress couldn’t be read.")
+  }
+
+  tab = open_with(saved, at: "/?commission=4&book=999")
+  expect warnings(tab) == expected + ["There’s no book with that number, so here is your own."]
+  expect counts(tab) == ["100"] and all_saved(tab) == saved.sorted()
 }

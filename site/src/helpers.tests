@@ -125,6 +125,14 @@ pub fn unmasked(tab: BrowserTab) -> List<Text> {
   won
 }
 
+// What the nine covers say, with a dash for "Not begun".
+pub fn progress(tab: BrowserTab) -> Text {
+  tab.click("Commissions")
+  found = tab.texts(css(".progress")).join(", ").replace("Not begun", "-")
+  tab.click("Close")
+  found
+}
+
 pub fn warnings(tab: BrowserTab) -> List<Text> { tab.texts(css(".notice[role=alert]")) }
 
 pub fn says_unsaved(tab: BrowserTab) -> Bool {
@@ -163,4 +171,18 @@ pub fn open_saved(draft: Str? = none, shelf: Str? = none) -> BrowserTab {
   tab.store(:local, "shelf", shelf)
   tab.visit("/")
   tab
+}
+
+// The same, for any keys.
+pub fn open_with(saved: [(Text, Text)], at: Str = "/") -> BrowserTab {
+  tab = open_blank_tab()
+  for (key, text) in saved { tab.store(:local, key, text) }
+  tab.visit(at)
+  tab
+}
+
+// Each key with its text, in the order of the keys.
+pub fn all_saved(tab: BrowserTab) -> List<(Text, Text)> {
+  keys = tab.stored_keys(:local).sorted()
+  keys.map(key => (key, tab.stored(:local, key) else panic("a key has a text")))
 }

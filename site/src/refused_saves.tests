@@ -2,8 +2,8 @@
 import json
 import test_tabs { BrowserTab, css, open_blank_tab, open_tab, wait }
 import ./helpers {
-  choose_without_room, counts, draft_text, late_quotation, open_saved, says_unsaved, shelf_text,
-  supply, switch_to, titles, write,
+  all_saved, choose_without_room, counts, draft_text, late_quotation, late_quotation_verdict, offer,
+  open_saved, says_unsaved, shelf_text, supply, switch_to, titles, write,
 }
 import ./rules/shelf { Shelf }
 import ./rules/solutions { Solution }
@@ -154,4 +154,42 @@ test "whichever commission is unsaved, the warning shows in another until all is
   expect says_unsaved(tab)
   tab.click("Send for the Inspector")
   expect not says_unsaved(tab)
+}
+
+test "a dialog saves nothing, and one turn of a page saves what every commission couldn't" {
+  tab = open_tab("/?commission=3")
+  tab.set_storage_full(true)
+  tab.click("Send for the Inspector")
+  supply(tab, late_quotation)
+  switch_to(tab, 6)
+  tab.click("Send for the Inspector")
+  supply(tab, ["salt_water", "wet_brogues"])
+  switch_to(tab, 8)
+
+  tab.set_storage_full(false)
+  tab.click("Your shelf")
+  tab.click("Close")
+  expect says_unsaved(tab) and all_saved(tab) == []
+  tab.click("Send for the Inspector")
+  expect not says_unsaved(tab)
+  expect all_saved(tab) == [
+    ("commission-3/draft", draft_text(late_quotation, 3)),
+    ("commission-3/shelf", shelf_text([late_quotation_verdict])),
+    ("commission-3/shelf/60", "finished"),
+    ("commission-6/draft", draft_text(["salt_water", "wet_brogues"], 2)),
+    ("commission-8/draft", draft_text([], 1)),
+  ]
+}
+
+test "the warning goes when a rewrite leaves the book as it was saved, and Undo brings it back" {
+  tab = write(["salt_water"])
+  tab.click("Turn the page")
+  tab.set_storage_full(true)
+  tab.click(offer("wet_brogues"))
+  expect says_unsaved(tab) and counts(tab) == ["144", "48", "12"]
+  tab.click("Rewrite from here")
+  expect not says_unsaved(tab) and counts(tab) == ["144", "48"]
+  tab.click("Undo")
+  expect says_unsaved(tab) and counts(tab) == ["144", "48", "12"]
+  expect tab.stored(:local, "draft") == `{"clues":["salt_water"],"page":2}`
 }

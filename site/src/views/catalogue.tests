@@ -1,6 +1,6 @@
-import test_tabs { BrowserTab, css, open_tab }
+import test_tabs { css, open_tab }
 import ../helpers {
-  counts, finish, incurious_dog, late_quotation, switch_to, unchristian_prayer, write,
+  counts, finish, incurious_dog, late_quotation, progress, switch_to, unchristian_prayer, write,
 }
 
 with test_tabs
@@ -37,13 +37,6 @@ test "none is locked, and each opens its own book" {
     expect tab.texts(css(".cover[aria-current] h3")) == [title(Commission.all[number])]
     tab.click("Close")
   }
-}
-
-fn progress(tab: BrowserTab) -> Text {
-  tab.click("Commissions")
-  found = tab.texts(css(".progress")).join(", ").replace("Not begun", "-")
-  tab.click("Close")
-  found
 }
 
 test "a clue or a short book begins a commission, and only a full-length book wins it" {
