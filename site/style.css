@@ -32,6 +32,9 @@ html:has(.unsaved) { --warning-height: 1.9rem; scroll-padding-top: 5rem; }
 
 .prose { margin: 0; font-size: 1.05rem; line-height: 1.42; }
 
+.notice { margin: 0; padding: 0 1rem 0.6rem; color: var(--chalk); text-align: center; }
+.notice a { color: var(--gold); outline-color: var(--gold); }
+
 .page-foot {
   display: flex;
   flex-wrap: wrap;

@@ -27,10 +27,7 @@ h1 { margin: 0; color: var(--gold); font-size: 1.55rem; font-style: italic; font
 .tools > :hover { background: #ffffff1f; }
 .tools > :focus-visible { outline-color: var(--gold); }
 
-.notice { margin: 0; padding: 0 1rem 0.6rem; color: var(--chalk); text-align: center; }
-.notice.damage { color: var(--gold); font-weight: bold; }
-.notice a { color: var(--gold); outline-color: var(--gold); }
-#top:has(.notice, :global(.unsaved)) { --spread-height: clamp(32rem, min(100dvh - 6.9rem, 60vw), 50rem); }
+#top:has(:global(.notice), :global(.unsaved)) { --spread-height: clamp(32rem, min(100dvh - 6.9rem, 60vw), 50rem); }
 
 @media (max-width: 56rem) {
   .masthead:has(.commission) { justify-content: center; }

@@ -4,16 +4,14 @@ import site
 import widgets/toasts
 import ./address
 import ./art/people { CameoShape }
-import ./desk { WithDrawer, drawer }
-import ./rules/commission { Commission }
+import ./desk { WithDrawer }
 import ./rules/library { Book }
-import ./rules/salvage { readable_clues, readable_verdicts }
 import ./rules/story { Story }
 import ./views/bookcase { Bookcase }
 import ./views/catalogue { Catalogue }
 import ./views/facts { Facts }
 import ./views/spread { Spread }
-import ./views/unsaved { UnsavedWarning }
+import ./views/warnings { AddressWarning, DamageWarnings, UnsavedWarning }
 import ./words/closing
 import ./words/commissions
 
@@ -49,22 +47,8 @@ view Page() {
         </button>
       </div>
     </header>
-    for each_commission in Commission.all {
-      <WithDrawer commission={each_commission}>
-        view children(saved) {
-          <DamageWarnings commission={each_commission} saved={saved}/>
-        }
-      </WithDrawer>
-    }
-    match @request.unknown {
-      some(:book) => <p class="notice" role="alert">
-        "There’s no book with that number, so here is your own."
-      </p>
-      some(:commission) => <p class="notice" role="alert">
-        "There’s no commission with that number, so here is your own book for the original case."
-      </p>
-      none => {}
-    }
+    <DamageWarnings/>
+    if @request.unknown is some(unknown) { <AddressWarning unknown={unknown}/> }
     if @request.borrowed is some(book) {
       <Reading key={(book.commission, book.number)} book={book}/>
     } else {
@@ -87,29 +71,6 @@ view Page() {
     }
     <toasts.ToastList/>
   </div>
-}
-
-view DamageWarnings(commission: Commission, saved: drawer) {
-  if saved.damaged_shelf is some(text) {
-    <p class="notice damage" role="alert">
-      "{commissions.full_name(commission)}. "
-      if readable_verdicts(commission, text).is_empty() {
-        "Your saved shelf couldn’t be read."
-      } else {
-        "Part of your saved shelf couldn’t be read. The rest has been kept."
-      }
-    </p>
-  }
-  if saved.damaged_draft is some(text) {
-    <p class="notice damage" role="alert">
-      "{commissions.full_name(commission)}. "
-      if readable_clues(commission, text).is_empty() {
-        "Your book in progress couldn’t be read."
-      } else {
-        "Part of your book in progress couldn’t be read. It’s kept up to that point."
-      }
-    </p>
-  }
 }
 
 view Reading(book: Book) {

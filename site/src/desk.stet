@@ -119,8 +119,8 @@ pub helper drawer(
   live draft = kept_draft(commission, draft_key, draft_slot)
   live shelf = kept_shelf(commission, shelf_key, shelf_slot)
 
-  pub live damaged_draft = @draft.damage
-  pub live damaged_shelf = @shelf.damage
+  pub live draft_loss = @draft.loss
+  pub live shelf_loss = @shelf.loss
   pub live has_unsaved = @draft.is_unsaved or @shelf.is_unsaved
 
   pub live story = @draft.value.story(commission)

@@ -8,7 +8,7 @@ import ./rules/commission { Commission }
 import ./rules/draft { Draft }
 import ./rules/held { HeldDraft, HeldShelf }
 import ./rules/library { ending_in, numbered }
-import ./rules/salvage { salvaged_draft, salvaged_shelf, sound_draft, sound_shelf }
+import ./rules/salvage { Loss, salvaged_draft, salvaged_shelf, sound_draft, sound_shelf }
 import ./rules/shelf { Shelf }
 import ./rules/solutions { Solution }
 
@@ -16,8 +16,8 @@ pub helper kept_draft(commission: Commission, key: Str, slot: storage.slot<Draft
   var held = HeldDraft()
   var is_damaged = false
 
-  // The latest damaged text of this visit, even if it has been replaced since.
-  pub var damage: Text? = none
+  // What this visit's latest damage cost, even if that text has been replaced since.
+  pub var loss: Loss? = none
 
   pub live value = @held.shown()
   pub live is_unsaved = @held.unsaved is not none
@@ -38,8 +38,9 @@ pub helper kept_draft(commission: Commission, key: Str, slot: storage.slot<Draft
       if was_damaged and draft.clues.is_empty() { @held.salvage(draft) }
       @held.hear(draft)
     } else {
-      @held.salvage(salvaged_draft(commission, text, @held.saved))
-      @damage = text
+      salvage = salvaged_draft(commission, text, @held.saved)
+      @held.salvage(salvage.remains)
+      @loss = salvage.loss
       @is_damaged = true
     }
   }
@@ -72,8 +73,8 @@ pub helper kept_draft(commission: Commission, key: Str, slot: storage.slot<Draft
 pub helper kept_shelf(commission: Commission, key: Str, slot: storage.slot<Shelf>) {
   var held = HeldShelf()
 
-  // The latest damaged text of this visit, even if it has been replaced since.
-  pub var damage: Text? = none
+  // What this visit's latest damage cost, even if that text has been replaced since.
+  pub var loss: Loss? = none
 
   pub live value = @held.shown()
   pub live is_unsaved = not @held.unsaved.is_empty()
@@ -85,8 +86,9 @@ pub helper kept_shelf(commission: Commission, key: Str, slot: storage.slot<Shelf
     var listed = Shelf {}
     if Storage.get(:local, key) is some(text) {
       listed = sound_shelf(commission, text) else {
-        @damage = text
-        salvaged_shelf(commission, text, @held.listed)
+        salvage = salvaged_shelf(commission, text, @held.listed)
+        @loss = salvage.loss
+        salvage.remains
       }
     }
 

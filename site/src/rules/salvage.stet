@@ -38,7 +38,7 @@ fn is_read_in_full<T: Json + Owned>(text: Str) -> Bool {
 }
 
 // The entries that can be read in a damaged shelf, in their order.
-pub fn readable_verdicts(commission: Commission, text: Str) -> List<Solution> {
+fn readable_verdicts(commission: Commission, text: Str) -> List<Solution> {
   var verdicts = List<Solution>(), unclosed = List<Text>()
   for char in text.chars {
     if char == '{' { unclosed.push("") }
@@ -57,7 +57,7 @@ pub fn readable_verdicts(commission: Commission, text: Str) -> List<Solution> {
 }
 
 // The clues of a damaged draft, up to the first that can't be read or couldn't have been chosen.
-pub fn readable_clues(commission: Commission, text: Str) -> List<Clue> {
+fn readable_clues(commission: Commission, text: Str) -> List<Clue> {
   claim is_playable(commission, result)
 
   var clues = List<Clue>(), rest: Str = text.cut('[').1 else ""
@@ -77,29 +77,40 @@ fn readable_page(text: Str) -> Int? {
   value.cut('}').0.cut(',').0.trim().to_int()
 }
 
+// Whether some of a damaged text couldn't be read, or all of it.
+pub type Loss = part | whole
+
+pub data Salvage<T> { remains: T, loss: Loss }
+
 // A tab that was open when the damage was done still has the last value that it could read. That's
 // `known` below, and it's empty in a tab that was opened later.
 
-pub fn salvaged_shelf(commission: Commission, text: Str, known: Shelf) -> Shelf {
-  claim result.verdicts.starts_with(readable_verdicts(commission, text))
+pub fn salvaged_shelf(commission: Commission, text: Str, known: Shelf) -> Salvage<Shelf> {
+  claim result.remains.verdicts.starts_with(readable_verdicts(commission, text))
   claim every verdict: Solution {
-    result.verdicts.has(verdict)
+    result.remains.verdicts.has(verdict)
       == (readable_verdicts(commission, text).has(verdict) or known.verdicts.has(verdict))
   }
 
+  claim (result.loss == :whole) == readable_verdicts(commission, text).is_empty()
+
   found = readable_verdicts(commission, text)
-  Shelf { verdicts: found + known.verdicts.filter(verdict => not found.has(verdict)) }
+  Salvage {
+    remains: Shelf { verdicts: found + known.verdicts.filter(verdict => not found.has(verdict)) },
+    loss: if found.is_empty() { :whole } else { :part },
+  }
 }
 
 // The text may be of a newer book than the known one, so it comes first if it has any clue left.
-pub fn salvaged_draft(commission: Commission, text: Str, known: Draft) -> Draft {
+pub fn salvaged_draft(commission: Commission, text: Str, known: Draft) -> Salvage<Draft> {
   claim if readable_clues(commission, text).is_empty() {
-    result.clues == known.clues
+    result.remains.clues == known.clues and result.loss == :whole
   } else {
-    result.clues == readable_clues(commission, text)
+    result.remains.clues == readable_clues(commission, text) and result.loss == :part
   }
 
   clues = readable_clues(commission, text)
-  if clues.is_empty() and not known.clues.is_empty() { return known }
-  Draft { clues, page: readable_page(text) else clues.size }
+  loss: Loss = if clues.is_empty() { :whole } else { :part }
+  if clues.is_empty() and not known.clues.is_empty() { return Salvage { remains: known, loss } }
+  Salvage { remains: Draft { clues, page: readable_page(text) else clues.size }, loss }
 }

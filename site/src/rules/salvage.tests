@@ -10,7 +10,8 @@ test "every book is sound at every stage, and is found whole by the search too" 
     for written in 0..=book.clues.size {
       draft = Draft { clues: book.clues[..written].list(), page: written + 1 }
       expect sound_draft(book.commission, json.encode(draft)) == draft
-      expect salvaged_draft(book.commission, json.pretty(json.encode(draft)), Draft {}) == draft
+      expect salvaged_draft(book.commission, json.pretty(json.encode(draft)), Draft {}).remains
+        == draft
     }
   }
 }
@@ -27,7 +28,7 @@ test "a slip at any byte of a shelf costs no entry that's still there, and isn't
   for at in 0..saved.size {
     for text in slips(saved, at) {
       intact = shelf.verdicts.filter(verdict => text.contains(json.encode(verdict)))
-      expect salvaged_shelf(:original, text, Shelf {}).verdicts == intact
+      expect salvaged_shelf(:original, text, Shelf {}).remains.verdicts == intact
       expect (sound_shelf(:original, text) is none) == (text != saved)
     }
   }
@@ -38,7 +39,7 @@ test "a slip at any byte of a draft costs no earlier clue, invents none, and isn
   saved = json.encode(Draft { clues, page: 8 })
   for at in 0..saved.size {
     for text in slips(saved, at) {
-      kept = sound_draft(:original, text) else salvaged_draft(:original, text, Draft {})
+      kept = sound_draft(:original, text) else salvaged_draft(:original, text, Draft {}).remains
       expect clues.starts_with(kept.clues)
       expect sound_draft(:original, text) is none or kept.clues == clues
       if saved[..at].has('[') {
@@ -58,7 +59,7 @@ test "an entry is found inside deep nesting, and with a field that a later versi
 test "a draft whose page can't be read opens at its last clue" {
   text = `{"clues":["salt_water","wet_brogues"],"page":"three"}`
   expect sound_draft(:original, text) is none
-  expect salvaged_draft(:original, text, Draft {})
+  expect salvaged_draft(:original, text, Draft {}).remains
     == Draft { clues: [:salt_water, :wet_brogues], page: 2 }
 }
 
@@ -74,7 +75,7 @@ test "a verdict or a clue that the commission doesn't have is damage, and costs 
   kept = Solution { culprit: :coot, method: :ice_key, motive: :love }
   text = json.encode(Shelf { verdicts: [Solution { ..kept, culprit: :teal }, kept] })
   expect sound_shelf(:first, text) is none and sound_shelf(:third, text) is not none
-  expect salvaged_shelf(:first, text, Shelf {}).verdicts == [kept]
+  expect salvaged_shelf(:first, text, Shelf {}).remains.verdicts == [kept]
 
   draft = `{"clues":["salt_water","wet_brogues","teal_slips"],"page":3}`
   expect sound_draft(:first, draft) is none and sound_draft(:third, draft) is not none

@@ -1,7 +1,7 @@
 // Small pieces that several views share.
 import icons { Icon }
 import widgets/dialog
-import ./unsaved { UnsavedWarning }
+import ./warnings { UnsavedWarning }
 
 // The focus comes here when a page is turned.
 pub view PageTitle(kicker: Str, title: Str) {

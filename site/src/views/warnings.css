@@ -14,3 +14,5 @@
 }
 
 :global(dialog) .unsaved { position: static; margin-bottom: 0.6rem; }
+
+.notice.damage { color: var(--gold); font-weight: bold; }
