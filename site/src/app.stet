@@ -78,7 +78,7 @@ view Reading(book: Book) {
 
   fn turn_to(page: Int) {
     @page_number = page
-    desk.save_again()
+    desk.count_press()
   }
 
   <p class="notice">

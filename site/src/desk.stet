@@ -6,7 +6,7 @@ import ./rules/draft { Draft, Rewrite }
 import ./rules/library { Book }
 import ./rules/salvage { sound_draft, sound_shelf }
 import ./rules/shelf { Shelf }
-import ./saving { kept_draft, kept_shelf }
+import ./saving { draft_store, shelf_store }
 
 // The build records a slot's key, and refuses a change to it, only if the call gives a constant. So
 // the original's two slots are made here, and not by `numbered_drawer`.
@@ -100,10 +100,11 @@ helper numbered_drawer(commission: Commission) {
   pub live contents = drawer(commission, @draft_key, @draft, @shelf_key, @shelf)
 }
 
-var retries = 0
+// Each drawer watches this count, since there's no list of them to loop over.
+var presses = 0
 
-// Has every drawer try again any save that was refused, since there may be room by now.
-pub fn save_again() { @retries += 1 }
+// Has all nine drawers catch up, as soon as this press has been handled.
+pub fn count_press() { @presses += 1 }
 
 // One commission's book in progress, and its part of the shelf.
 //
@@ -116,8 +117,8 @@ pub helper drawer(
   shelf_key: Str,
   shelf_slot: storage.slot<Shelf>,
 ) {
-  live draft = kept_draft(commission, draft_key, draft_slot)
-  live shelf = kept_shelf(commission, shelf_key, shelf_slot)
+  live draft = draft_store(commission, draft_key, draft_slot)
+  live shelf = shelf_store(commission, shelf_key, shelf_slot)
 
   pub live draft_loss = @draft.loss
   pub live shelf_loss = @shelf.loss
@@ -127,28 +128,38 @@ pub helper drawer(
   pub live page_number = @draft.value.page
   pub live books = @shelf.value.books(commission)
 
-  fn change_draft<R: Owned>(make_change: pure fn(edit Draft) -> R) -> R {
-    // Another tab may have finished this book and failed to shelve it, and the change may erase it.
-    @shelf.save(@story.verdict())
-    save_again()
-    @draft.change(make_change)
+  // A press saves these three things, in this order. Each is written only if there's something new.
+  fn press<R: Owned>(make_change: pure fn(edit Draft) -> R) -> R {
+    // First the book as it was, if it's finished and was never shelved. The change may rub it out.
+    shelve()
+
+    // Then the draft, with the change.
+    outcome = @draft.change(make_change)
+
+    // Last, in every drawer, whatever is still unsaved. That includes a book that this press ended.
+    count_press()
+    outcome
   }
 
-  // A book goes on the shelf as soon as its case is closed. The shelf's save can fail, or be lost
-  // in a crash, when the draft's isn't. So this looks again as the page opens, and at every turn of
-  // it. What another tab does never starts it, so a tab that isn't in use saves nothing.
+  // This runs as the page opens too, since a crash can lose the shelf's save and not the draft's.
+  // What another tab does never starts it, so a tab that isn't in use saves nothing.
   task catch_up {
-    restart on @retries
+    restart on @presses
 
-    @draft.save_again()
-    @shelf.save(@story.verdict())
+    @draft.catch_up()
+    shelve()
   }
 
-  pub fn turn_to(page: Int) { change_draft(it => it.page = page) }
+  fn shelve() {
+    if @story.verdict() is some(verdict) { @shelf.add(verdict) }
+    @shelf.catch_up()
+  }
+
+  pub fn turn_to(page: Int) { press(it => it.page = page) }
 
   pub fn choose(clue: Clue) {
     shown = copy @story
-    change_draft(it => it.choose(shown.commission, shown.clues, clue))
+    press(it => it.choose(shown.commission, shown.clues, clue))
   }
 
   // The rewrite that Undo would take back. It isn't saved, so a reload ends the offer.
@@ -156,19 +167,19 @@ pub helper drawer(
 
   pub fn rewrite_from(chapter: Int, offers_undo: Bool) {
     shown = copy @story
-    rewrite = change_draft(it => it.rewrite_from(shown.commission, shown.clues, chapter))
+    rewrite = press(it => it.rewrite_from(shown.commission, shown.clues, chapter))
     if offers_undo { @undoable = rewrite }
   }
 
   pub fn undo() {
     rewrite = @undoable.take() else return
-    change_draft(it => it.undo(rewrite))
+    press(it => it.undo(rewrite))
   }
 
   // Whichever tab changes the clues, the offer ends, and doesn't come back if they do.
   task withdraw_undo {
     restart on @story.clues
 
-    if @undoable is some(rewrite) and rewrite.kept != @story.clues { @undoable = none }
+    if @undoable is some(rewrite) and rewrite.clues_left != @story.clues { @undoable = none }
   }
 }

@@ -57,8 +57,8 @@ pub fn Draft.choose(edit self, commission: Commission, shown: [Clue], clue: Clue
 }
 
 // The book as it was, open at the chapter that was rewritten, and the clues that were left.
-pub type Rewrite { pub readonly earlier: Draft, pub readonly kept: List<Clue> }
-  claim @earlier.clues.starts_with(@kept)
+pub type Rewrite { pub readonly earlier: Draft, pub readonly clues_left: List<Clue> }
+  claim @earlier.clues.starts_with(@clues_left)
 
 // Takes back this chapter's clue, and all that came after it. Gives none if it left the book alone.
 pub fn Draft.rewrite_from(
@@ -72,7 +72,7 @@ pub fn Draft.rewrite_from(
   claim if result is some(rewrite) {
     rewrite.earlier.clues == old @clues
       and rewrite.earlier.page == chapter
-      and rewrite.kept == @clues
+      and rewrite.clues_left == @clues
   }
 
   claim if (old @story(commission)).clues == shown {
@@ -87,17 +87,21 @@ pub fn Draft.rewrite_from(
   earlier = Draft { clues: @clues, page: chapter }
   @clues.truncate(chapter - 1)
   @page = chapter
-  Rewrite { earlier, kept: @clues }
+  Rewrite { earlier, clues_left: @clues }
 }
 
 // Brings back the book that was rewritten, unless its clues have changed since.
 pub fn Draft.undo(edit self, rewrite: Rewrite) {
-  claim if old @clues == rewrite.kept { self == rewrite.earlier } else { identical(self, old self) }
+  claim if old @clues == rewrite.clues_left {
+    self == rewrite.earlier
+  } else {
+    identical(self, old self)
+  }
 
   // Whichever book is saved, it loses no clue.
   claim @clues.starts_with(old @clues)
 
-  if @clues == rewrite.kept { self = rewrite.earlier }
+  if @clues == rewrite.clues_left { self = rewrite.earlier }
 }
 
 test "choosing a clue opens the draft at the chapter that it ends" {

@@ -3,7 +3,7 @@ import icons { Icon }
 import ../rules/draft { Rewrite }
 
 pub view UndoOffer(rewrite: Rewrite, on.undo) {
-  lost = rewrite.earlier.clues.size - rewrite.kept.size
+  lost = rewrite.earlier.clues.size - rewrite.clues_left.size
 
   <div class="undo">
     <span id="undo-what" role="status">
