@@ -1,104 +1,56 @@
 // The page's state, which lasts from one visit to the next.
-import storage
 import ./rules/clues { Clue }
 import ./rules/commission { Commission }
 import ./rules/draft { Draft, Rewrite }
 import ./rules/library { Book }
-import ./rules/salvage { sound_draft, sound_shelf }
-import ./rules/shelf { Shelf }
 import ./saving { draft_store, shelf_store }
 
-// The build records a slot's key, and refuses a change to it, only if the call gives a constant. So
-// the original's two slots are made here, and not by `numbered_drawer`.
-const original_draft_key = "draft"
-const original_shelf_key = "shelf"
-
-live original_draft = storage.slot(
-  original_draft_key,
-  Draft {},
-  from_text: text => sound_draft(:original, text),
-  shows_notice: false,
-)
-
-live original_shelf = storage.slot(
-  original_shelf_key,
-  Shelf {},
-  from_text: text => sound_shelf(:original, text),
-  shows_notice: false,
-)
-
 // Every drawer lasts for the whole visit, so that a look at another commission loses neither an
-// Undo nor a save that the browser refused. A helper can't be kept in a list.
-live original =
-  drawer(:original, original_draft_key, @original_draft, original_shelf_key, @original_shelf)
-
-live first = numbered_drawer(:first)
-live second = numbered_drawer(:second)
-live third = numbered_drawer(:third)
-live fourth = numbered_drawer(:fourth)
-live fifth = numbered_drawer(:fifth)
-live sixth = numbered_drawer(:sixth)
-live seventh = numbered_drawer(:seventh)
-live eighth = numbered_drawer(:eighth)
+// Undo nor a save that the browser refused.
+//
+// A helper can't be kept in a list, returned by a function or given to a closure. So the nine are
+// named to make them, to join their books and to hand one to a view, and nowhere else.
+live original = drawer(:original)
+live first = drawer(:first)
+live second = drawer(:second)
+live third = drawer(:third)
+live fourth = drawer(:fourth)
+live fifth = drawer(:fifth)
+live sixth = drawer(:sixth)
+live seventh = drawer(:seventh)
+live eighth = drawer(:eighth)
 
 // Every book on the shelf, a commission at a time.
 pub live written: List<Book> = @original.books
-  + @first.contents.books
-  + @second.contents.books
-  + @third.contents.books
-  + @fourth.contents.books
-  + @fifth.contents.books
-  + @sixth.contents.books
-  + @seventh.contents.books
-  + @eighth.contents.books
-
-// Whether any book in progress, or any book on the shelf, is in this tab alone.
-pub live has_unsaved = @original.has_unsaved
-  or @first.contents.has_unsaved
-  or @second.contents.has_unsaved
-  or @third.contents.has_unsaved
-  or @fourth.contents.has_unsaved
-  or @fifth.contents.has_unsaved
-  or @sixth.contents.has_unsaved
-  or @seventh.contents.has_unsaved
-  or @eighth.contents.has_unsaved
+  + @first.books
+  + @second.books
+  + @third.books
+  + @fourth.books
+  + @fifth.books
+  + @sixth.books
+  + @seventh.books
+  + @eighth.books
 
 // Draws its children with this commission's drawer.
 pub view WithDrawer(commission: Commission, children: view(drawer)) {
   match commission {
     :original => children(@original)
-    :first => children(@first.contents)
-    :second => children(@second.contents)
-    :third => children(@third.contents)
-    :fourth => children(@fourth.contents)
-    :fifth => children(@fifth.contents)
-    :sixth => children(@sixth.contents)
-    :seventh => children(@seventh.contents)
-    :eighth => children(@eighth.contents)
+    :first => children(@first)
+    :second => children(@second)
+    :third => children(@third)
+    :fourth => children(@fourth)
+    :fifth => children(@fifth)
+    :sixth => children(@sixth)
+    :seventh => children(@seventh)
+    :eighth => children(@eighth)
   }
 }
 
-// With keys of its own, a commission is out of reach of another's saves and of another's damage.
-helper numbered_drawer(commission: Commission) {
-  live draft_key = "commission-{Int(commission)}/draft"
-  live shelf_key = "commission-{Int(commission)}/shelf"
+// Each drawer reports here, under its commission's number, so that they needn't be named again.
+var is_unsaved_in = List.filled(Commission.all.size, false)
 
-  live draft = storage.slot(
-    @draft_key,
-    Draft {},
-    from_text: text => sound_draft(commission, text),
-    shows_notice: false,
-  )
-
-  live shelf = storage.slot(
-    @shelf_key,
-    Shelf {},
-    from_text: text => sound_shelf(commission, text),
-    shows_notice: false,
-  )
-
-  pub live contents = drawer(commission, @draft_key, @draft, @shelf_key, @shelf)
-}
+// Whether any book in progress, or any book on the shelf, is in this tab alone.
+pub live has_unsaved = @is_unsaved_in.has(true)
 
 // Each drawer watches this count, since there's no list of them to loop over.
 var presses = 0
@@ -107,26 +59,17 @@ var presses = 0
 pub fn count_press() { @presses += 1 }
 
 // One commission's book in progress, and its part of the shelf.
-//
-// A slot puts text aside before it replaces it only if it can't read it. So these two have to read
-// nothing but sound text.
-pub helper drawer(
-  commission: Commission,
-  draft_key: Str,
-  draft_slot: storage.slot<Draft>,
-  shelf_key: Str,
-  shelf_slot: storage.slot<Shelf>,
-) {
-  live draft = draft_store(commission, draft_key, draft_slot)
-  live shelf = shelf_store(commission, shelf_key, shelf_slot)
+pub helper drawer(commission: Commission) {
+  live draft = draft_store(commission)
+  live shelf = shelf_store(commission)
 
   pub live draft_loss = @draft.loss
   pub live shelf_loss = @shelf.loss
-  pub live has_unsaved = @draft.is_unsaved or @shelf.is_unsaved
 
   pub live story = @draft.value.story(commission)
   pub live page_number = @draft.value.page
   pub live books = @shelf.value.books(commission)
+  live is_unsaved = @draft.is_unsaved or @shelf.is_unsaved
 
   // A press saves these three things, in this order. Each is written only if there's something new.
   fn press<R: Owned>(make_change: pure fn(edit Draft) -> R) -> R {
@@ -153,6 +96,12 @@ pub helper drawer(
   fn shelve() {
     if @story.verdict() is some(verdict) { @shelf.add(verdict) }
     @shelf.catch_up()
+  }
+
+  task report_unsaved {
+    restart on @is_unsaved
+
+    @is_unsaved_in[Int(commission)] = @is_unsaved
   }
 
   pub fn turn_to(page: Int) { press(it => it.page = page) }
