@@ -5,14 +5,12 @@ import widgets/toasts
 import ./address
 import ./art/people { CameoShape }
 import ./desk { WithDrawer }
-import ./rules/library { Book }
-import ./rules/story { Story }
 import ./views/bookcase { Bookcase }
 import ./views/catalogue { Catalogue }
 import ./views/facts { Facts }
-import ./views/spread { Spread }
+import ./views/reading { Reading }
 import ./views/warnings { AddressWarning, DamageWarnings, UnsavedWarning }
-import ./words/closing
+import ./views/writing { Writing }
 import ./words/commissions
 
 const config = site.Config { base: "./" }
@@ -53,14 +51,7 @@ view Page() {
       <Reading key={(book.commission, book.number)} book={book}/>
     } else {
       <WithDrawer commission={@commission}>
-        view children(own) {
-          <Spread
-            story={own.story}
-            page_number={own.page_number}
-            own={own}
-            on.turn={own.turn_to(value)}
-          />
-        }
+        view children(own) { <Writing own={own}/> }
       </WithDrawer>
     }
     match @popup {
@@ -71,24 +62,4 @@ view Page() {
     }
     <toasts.ToastList/>
   </div>
-}
-
-view Reading(book: Book) {
-  var page_number = 0
-
-  fn turn_to(page: Int) {
-    @page_number = page
-    desk.count_press()
-  }
-
-  <p class="notice">
-    "You’re reading " <cite>{closing.title(book.clues)}</cite> ". "
-    <a href={address.of_own_book(book.commission)}>"Go to your own book"</a>
-  </p>
-  <Spread
-    story={Story.replay(book.commission, book.clues)}
-    page_number={@page_number}
-    own={none}
-    on.turn={turn_to(value)}
-  />
 }
