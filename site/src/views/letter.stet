@@ -63,8 +63,8 @@ view Acceptance(book: Book, written: [Book], on.begin, on.open: Commission) {
 
   <Notepaper>
     <p>
-      "All {book.commission.last_chapter} chapters, and I suspected everybody. "
-      "We shall bind it in gilt. {sign_off(book.commission, has_won_all)}"
+      "All {book.commission.last_chapter} chapters, and I suspected everybody. We shall bind it in gilt. "
+      {sign_off(book.commission, has_won_all)}
     </p>
     if is_original { <Trophies won={unmasked}/> }
   </Notepaper>

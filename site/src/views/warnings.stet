@@ -32,7 +32,8 @@ type Damaged = shelf | draft
 view DamageWarning(commission: Commission, damaged: Damaged, loss: Loss?) {
   if loss is some(extent) {
     <p class="notice damage" role="alert">
-      "{commissions.full_name(commission)}. {damage_words(damaged, extent)}"
+      "{commissions.full_name(commission)}. "
+      {damage_words(damaged, extent)}
     </p>
   }
 }
