@@ -190,6 +190,15 @@ test "a book with no readable clue can be turned back to its prologue" {
   expect tab.texts(css(".kicker")) == ["Prologue"]
 }
 
+// A slot would take this for no change too, since it's the value that the slot last read.
+test "a salvaged book can be turned back to just what it was before the damage" {
+  tab = write(["salt_water"])
+  damaged = `{"clues":["salt_water","goose"],"page":2}`
+  tab.store(:local, "draft", damaged, is_heard: each(true, false))
+  tab.click("Chapter One")
+  expect all_saved(tab) == [("draft", draft_text(["salt_water"], 1)), ("draft.unread", damaged)]
+}
+
 test "a saved book is trusted only as far as it could have been written" {
   tab = open_tab("/")
   tab.store(:local, "draft", `{"clues":["salt_water","icy_water"],"page":7}`)
