@@ -1,10 +1,32 @@
-// The page as a whole: the keyboard, a double click, a small screen and presses at random.
+// The page as a whole: the README's example, the keyboard, a small screen and stray presses.
 import test_tabs { css, open_tab }
 import ./helpers {
-  counts, expect_standing, incurious_dog, offer, supply, unchristian_prayer, write,
+  counts, expect_standing, incurious_dog, offer, supply, titles, unchristian_prayer, write,
 }
 
 with test_tabs
+
+test "the README's example runs as shown" {
+  tab = open_tab("/")
+  expect_standing(tab, 144)
+  tab.click("Send for the Inspector")
+  expect_standing(tab, 144)
+  for (fact, left, next) in [
+    ("The water tasted of salt.", 48, "Turn the page"),
+    ("A gentleman’s brogues were wet through.", 12, "Turn the page"),
+    ("Canon Teal let something slip.", 1, "Gather the guests"),
+  ] {
+    tab.click(css(".offer .fact", text: fact))
+    expect_standing(tab, left)
+    tab.click(next)
+    expect_standing(tab, left)
+  }
+
+  expect tab.texts(css("#page-title")) == ["The Case of the Late Quotation"]
+  expect tab.has_text(css(".accusation"), "It was Canon Teal, with the diving suit, for revenge.")
+  expect tab.has_text(css(".letter"), "It was your clue in Chapter Two")
+  expect titles(tab) == ["Late Quotation"]
+}
 
 test "a book can be written from the keyboard" {
   tab = write([])
