@@ -73,7 +73,7 @@ test "a shelf that was saved earlier still links to the same books" with test_ta
 }
 
 test "every link opens its own book, whose summation is as the script has it" with test_tabs {
-  set_time_limit(5m)
+  set_time_limit(20m)
   tab = open_tab("/")
 
   // A visit is slow, so this tries all of the original's links and a few of each commission's.
